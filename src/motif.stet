@@ -15,7 +15,15 @@ type Period = Int where it >= 1
 pub type Motif { pub readonly width: Period, pub readonly height: Period, stitches: Set<Stitch> }
 
 // Whether the stitch is there when the motif is repeated in every direction from the hole (0,0).
-pub fn Motif.repeats(self, stitch: Stitch) -> Bool { @stitches.has(@in_first_repeat(stitch)) }
+pub fn Motif.repeats(self, stitch: Stitch) -> Bool {
+  claim result == @shows(stitch.first.x, stitch.first.y, stitch.slant)
+
+  @stitches.has(@in_first_repeat(stitch))
+}
+
+pub spec fn Motif.shows(self, x: Int, y: Int, slant: Slant) -> Bool {
+  @stitches.has(Stitch { first: Hole { x: x.floor_mod(@width), y: y.floor_mod(@height) }, slant })
+}
 
 fn Motif.in_first_repeat(self, stitch: Stitch) -> Stitch {
   first = Hole { x: stitch.first.x.floor_mod(@width), y: stitch.first.y.floor_mod(@height) }

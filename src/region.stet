@@ -1,0 +1,130 @@
+// The squares of fabric to fill. A square is named by the hole at its top left.
+import ./chart { Mistake }
+import ./grid { Hole, Stitch }
+
+type Extent = Int where it >= 1
+
+pub type Region { pub readonly width: Extent, pub readonly height: Extent, filled: List<Bool> }
+
+pub fn Region.has(self, square: Hole) -> Bool {
+  claim result == @is_filled(square.x, square.y)
+
+  0 <= square.x < @width and 0 <= square.y < @height and @filled[square.y * @width + square.x]
+}
+
+// Whether the stitch crosses one of the region's squares, or runs along a side of one.
+pub fn Region.holds(self, stitch: Stitch) -> Bool {
+  claim result == @has_room_for(stitch)
+
+  match stitch.slant {
+    :across => @has(stitch.first) or @has(stitch.first.moved(0, -1))
+    :down => @has(stitch.first) or @has(stitch.first.moved(-1, 0))
+    :down_right => @has(stitch.first)
+    :down_left => @has(stitch.first.moved(-1, 0))
+  }
+}
+
+spec fn Region.is_filled(self, x: Int, y: Int) -> Bool {
+  0 <= x < @width and 0 <= y < @height and (@filled.get(y * @width + x) else false)
+}
+
+// Both of the stitch's ends are corners of one of the region's squares.
+pub spec fn Region.has_room_for(self, stitch: Stitch) -> Bool {
+  x = stitch.first.x
+  y = stitch.first.y
+  @spans(x, y, stitch)
+    or @spans(x - 1, y, stitch)
+    or @spans(x, y - 1, stitch)
+    or @spans(x - 1, y - 1, stitch)
+}
+
+// The square at (x,y) is filled, and the stitch ends at one of its corners.
+spec fn Region.spans(self, x: Int, y: Int, stitch: Stitch) -> Bool {
+  @is_filled(x, y)
+    and x <= stitch.first.x + stitch.slant.dx <= x + 1
+    and y <= stitch.first.y + stitch.slant.dy <= y + 1
+}
+
+// Reads a chart that has a # for each square to fill. Empty margins are cut off.
+pub fn parse(text: Str) -> Region {
+  var squares = List<Hole>()
+  for y, row in chart.rows(text) {
+    for x, mark in row.marks {
+      match mark {
+        '#' => squares.push(Hole { x, y })
+        '.' | ' ' => {}
+        else => fail row.mistake(x, "expected # for a square to fill, or else . or a space")
+      }
+    }
+  }
+
+  first = squares.first() else fail Mistake.overall("the region has no # to fill")
+  var left = first.x, right = first.x, bottom = first.y
+  for square in squares {
+    left = min(left, square.x)
+    right = max(right, square.x)
+    bottom = square.y
+  }
+
+  width = right - left + 1
+  height = bottom - first.y + 1
+  var filled = List.filled(width * height, false)
+  for square in squares {
+    filled[(square.y - first.y) * width + square.x - left] = true
+  }
+
+  Region { width, height, filled }
+}
+
+pub type Outline = rectangle | oval | diamond | heart
+
+// An outline stretched to a size in squares, written as in heart:40x36.
+pub data Shape { outline: Outline, width: Extent, height: Extent }
+
+pub Shape is Shown {
+  fn text(self) -> Text { "{@outline.name}:{@width}x{@height}" }
+}
+
+pub Shape is FromText {
+  misfit = "must be rectangle, oval, diamond or heart with a size, as in oval:40x30"
+
+  fn read(text: Str) -> Shape? {
+    (name, some(size)) = text.cut(':') else return none
+    (across, some(down)) = size.cut('x') else return none
+    width = try Extent.of(try across.to_int())
+    height = try Extent.of(try down.to_int())
+    _ = try Size.of(try width.checked_mul(height))  // No list could hold more squares.
+    Shape { outline: try Outline.from_name(name), width, height }
+  }
+}
+
+// A square belongs to a shape if its center does.
+fn Shape.has(self, x: Int, y: Int) -> Bool {
+  // These are distances from the shape's center, in half squares.
+  sideways = (2 * x + 1 - @width).abs()
+  downward = 2 * y + 1 - @height
+  u = F64(sideways) / F64(@width)
+  v = F64(downward) / F64(@height)
+  match @outline {
+    :rectangle => true
+    :oval => u * u + v * v <= 1.0
+    // Centers often lie just on a diamond's edge, where rounding would leave it ragged.
+    :diamond => sideways * @height + downward.abs() * @width <= @width * @height
+    :heart => is_in_heart(u, v)
+  }
+}
+
+// A heart is a square on its corner, with a circle on each upper side. `u` runs from 0 at its
+// middle to 1 at a side, and `v` from -1 at its top to 1 at its tip.
+fn is_in_heart(u: F64, v: F64) -> Bool {
+  radius = F64(0.5).sqrt()
+  reach = 0.5 + radius  // How far the circles reach from the square's center, sideways and up.
+  x = u * reach
+  y = (v + 1.0) / 2.0 * (reach + 1.0) - reach
+  x + y.abs() <= 1.0 or (x - 0.5).powi(2) + (y + 0.5).powi(2) <= radius.powi(2)
+}
+
+pub fn Shape.region(self) -> Region {
+  filled = List.filled_by(@width * @height, index => @has(index % @width, index / @width))
+  Region { width: @width, height: @height, filled }
+}

@@ -1,0 +1,58 @@
+import ./grid { Slant }
+
+fn Region.picture(self) -> List<Text> {
+  List.filled_by(@height, y => {
+    List.filled_by(@width, x => if @has(Hole { x, y }) { "#" } else { "." }).join("")
+  })
+}
+
+fn picture_of(shape: Str) -> List<Text> {
+  (Shape.read(shape) else panic("not a shape")).region().picture()
+}
+
+test "a chart is read without its margins" {
+  expect parse("......\n...#\n\n  ##.#\n...\n").picture() == [".#..", "....", "##.#"]
+}
+
+test "a chart with a stray mark or no squares is refused" {
+  expect parse("##\n#x") fails Mistake.at(2, 2, _)
+  expect parse(each("", "..\n..")) fails Mistake.overall(_)
+}
+
+test "each outline" {
+  expect picture_of("rectangle:3x2") == ["###", "###"]
+  expect picture_of("oval:8x4") == [".######.", "########", "########", ".######."]
+  expect picture_of("diamond:5x5") == ["..#..", ".###.", "#####", ".###.", "..#.."]
+  expect picture_of("diamond:6x2") == [".####.", ".####."]
+  expect picture_of("heart:9x8") == [
+    ".###.###.",
+    "#########",
+    "#########",
+    "#########",
+    ".#######.",
+    "..#####..",
+    "...###...",
+    "....#....",
+  ]
+}
+
+test "a shape needs a known outline and a size that can exist" {
+  expect Shape.read(each("oval", "oval:3", "egg:3x3", "oval:0x3", "oval:3x-1", "oval:3x3x3"))
+    is none
+  expect Shape.read("oval:9999999999x9999999999") is none
+}
+
+test "a square holds its four sides and its two diagonals, and nothing else" {
+  region = parse("#")
+  var held = List<Text>()
+  for y in -2..3 {
+    for x in -2..3 {
+      for slant in Slant.all {
+        stitch = Stitch { first: Hole { x, y }, slant }
+        if region.holds(stitch) { held.push("{stitch}") }
+      }
+    }
+  }
+
+  expect held.join(" ") == "(0,0)-(1,0) (0,0)-(1,1) (0,0)-(0,1) (1,0)-(1,1) (1,0)-(0,1) (0,1)-(1,1)"
+}
