@@ -31,9 +31,40 @@ pub Stitch is Shown {
   fn text(self) -> Text { "{@first}-{@last()}" }
 }
 
+pub spec fn Stitch.touches(self, x: Int, y: Int) -> Bool {
+  (@first.x == x and @first.y == y) or (@first.x + @slant.dx == x and @first.y + @slant.dy == y)
+}
+
+// The two stitches share a hole. Diagonals that only cross don't meet.
+pub spec fn Stitch.meets(self, other: Stitch) -> Bool {
+  other.touches(@first.x, @first.y) or other.touches(@first.x + @slant.dx, @first.y + @slant.dy)
+}
+
+// Returns all the stitches that could end at this hole, clockwise from the right.
+pub fn Hole.stitches(self) -> [Stitch; 8] {
+  claim every stitch: Stitch { result.has(stitch) == stitch.touches(@x, @y) }
+
+  [
+    Stitch { first: self, slant: :across },
+    Stitch { first: self, slant: :down_right },
+    Stitch { first: self, slant: :down },
+    Stitch { first: self, slant: :down_left },
+    Stitch { first: @moved(-1, 0), slant: :across },
+    Stitch { first: @moved(-1, -1), slant: :down_right },
+    Stitch { first: @moved(0, -1), slant: :down },
+    Stitch { first: @moved(1, -1), slant: :down_left },
+  ]
+}
+
 expect "{Stitch { first: Hole { x: 1, y: 0 }, slant: :down_left }}" == "(1,0)-(0,1)"
 
 test "a stitch's first hole comes before its last" {
   stitch = Stitch { first: Hole { x: 3, y: 3 }, slant: each(Slant.all) }
   expect stitch.first.is_before(stitch.last()) and not stitch.last().is_before(stitch.first)
+}
+
+test "eight different stitches end at a hole" {
+  hole = Hole { x: 3, y: 3 }
+  expect Set.of(hole.stitches()).size == 8
+  expect hole.stitches().all(stitch => stitch.first == hole or stitch.last() == hole)
 }

@@ -1,0 +1,83 @@
+// Splits a pattern into its connected parts.
+import ./grid { Hole, Stitch }
+
+// Stitches that are joined by shared holes.
+pub type Part = List<Stitch>
+
+pub spec fn are_apart(one: [Stitch], other: [Stitch]) -> Bool {
+  every a in one {
+    every b in other { not a.meets(b) }
+  }
+}
+
+// Moves the stitches that end at the hole from `left` to `part`.
+fn gather(edit part: Part, edit left: Set<Stitch>, hole: Hole) {
+  claim (old part).is_prefix_of(part)
+  claim every s: Stitch {
+    left.has(s) == ((old left).has(s) and not s.touches(hole.x, hole.y))
+  }
+
+  claim every s: Stitch {
+    part.count_of(s) + Int(left.has(s)) == (old part).count_of(s) + Int((old left).has(s))
+  }
+
+  for stitch in hole.stitches() {
+    if left.swap_remove(stitch) { part.push(stitch) }
+  }
+}
+
+// Removes the seed from `left`, with all that's joined to it.
+fn take_part(edit left: Set<Stitch>, seed: Stitch) -> Part {
+  claim not left.has(seed)
+  claim every s: Stitch {
+    result.count_of(s) + Int(left.has(s)) == Int((old left).has(s))
+  }
+
+  claim every a in result {
+    every b in left { not a.meets(b) }
+  }
+
+  var part = Part(), done = 0
+  gather(edit part, edit left, seed.first)
+  while done < part.size {
+    stitch = part[done]
+    gather(edit part, edit left, stitch.first)
+    gather(edit part, edit left, stitch.last())
+    done += 1
+  }
+
+  part
+}
+
+// Returns the parts in the order in which the pattern first reaches them.
+pub fn find(pattern: Set<Stitch>) -> List<Part> {
+  // Each of the pattern's stitches is in just one part, and no other stitch is in any.
+  claim every s: Stitch { result.sum(part => part.count_of(s)) == Int(pattern.has(s)) }
+
+  // Stitches that share a hole are never split up.
+  claim every j in 0..result.size {
+    every i in 0..j { are_apart(result[i], result[j]) }
+  }
+
+  var left = copy pattern, found = List<Part>()
+  for stitch in pattern {
+    invariant every s: Stitch {
+      found.sum(part => part.count_of(s)) + Int(left.has(s)) == Int(pattern.has(s))
+    }
+
+    invariant every s in left { _rest.has(s) }
+    invariant every part in found {
+      every a in part {
+        every b in left { not a.meets(b) }
+      }
+    }
+
+    invariant every j in 0..found.size {
+      every i in 0..j { are_apart(found[i], found[j]) }
+    }
+
+    if left.has(stitch) { found.push(take_part(edit left, stitch)) }
+  }
+
+  found
+}

@@ -1,0 +1,26 @@
+// Patterns for tests.
+import ./grid { Hole, Slant, Stitch }
+import ./motif
+import ./pattern
+import ./region { Shape }
+
+// A stitch in a patch of fabric that's so small that generated ones often meet.
+pub type Coordinate = Int where 0 <= it <= 4
+pub data Sample { x: Coordinate, y: Coordinate, slant: Slant }
+
+pub fn scattered(samples: [Sample]) -> Set<Stitch> {
+  Set.of(samples.map(s => Stitch { first: Hole { x: s.x, y: s.y }, slant: s.slant }))
+}
+
+pub fn repeated(chart: Str, width: Int, height: Int) -> Set<Stitch> {
+  pattern.fill(motif.parse(chart), Shape { outline: :rectangle, width, height }.region())
+}
+
+// Returns the stitches of a chart, which mustn't have any along its bottom or right edge.
+pub fn drawn(chart: Str) -> Set<Stitch> {
+  repeat = motif.parse(chart)
+  repeated(chart, repeat.width, repeat.height).filter(stitch => {
+    not (stitch.slant == :across and stitch.first.y == repeat.height)
+      and not (stitch.slant == :down and stitch.first.x == repeat.width)
+  })
+}
