@@ -31,6 +31,27 @@ pub Stitch is Shown {
   fn text(self) -> Text { "{@first}-{@last()}" }
 }
 
+// Returns the stitch from one hole to another, or none if they aren't neighbors.
+pub fn Stitch.between(one: Hole, other: Hole) -> Stitch? {
+  claim every stitch: Stitch { stitch.joins(one, other) == (result == stitch) }
+
+  (first, last) = if one.is_before(other) { (one, other) } else { (other, one) }
+  slant: Slant = match (last.x - first.x, last.y - first.y) {
+    (1, 0) => :across
+    (1, 1) => :down_right
+    (0, 1) => :down
+    (-1, 1) => :down_left
+    else => return none
+  }
+
+  Stitch { first, slant }
+}
+
+// These are the stitch's two ends, in either order.
+pub spec fn Stitch.joins(self, one: Hole, other: Hole) -> Bool {
+  one != other and @touches(one.x, one.y) and @touches(other.x, other.y)
+}
+
 pub spec fn Stitch.touches(self, x: Int, y: Int) -> Bool {
   (@first.x == x and @first.y == y) or (@first.x + @slant.dx == x and @first.y + @slant.dy == y)
 }
