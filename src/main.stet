@@ -1,4 +1,4 @@
-// The command: reads the charts, and saves the pictures.
+// The command: reads the charts, saves the pictures and prints the summary.
 import cli
 import io
 import system
@@ -6,20 +6,26 @@ import ./chart
 import ./motif
 import ./overview
 import ./pattern
+import ./plan
 import ./region { Region, Shape }
+import ./summary
+
+type StitchCount = Int where it >= 0, "can't be negative"
 
 // Repeats a line motif over a region, and plans reversible needle routes for it.
 data Options {
-  motif: cli.File,    // a chart of one repeat
-  shape: Shape?,      // fill a rectangle, oval, diamond or heart, sized in squares
-  region: cli.File?,  // or fill the squares that this chart marks with #
-  out: cli.File,      // the folder for the pictures
+  motif: cli.File,                // a chart of one repeat
+  shape: Shape?,                  // fill a rectangle, oval, diamond or heart, sized in squares
+  region: cli.File?,              // or fill the squares that this chart marks with #
+  min_stitches: StitchCount = 1,  // drop the parts that have fewer stitches than this
+  out: cli.File,                  // the folder for the pictures
 } where (shape is none) != (region is none), "give either --shape or --region"
 
 Options is cli.Cli {
   motif as "MOTIF",
   shape as "-s --shape NAME:WxH",
   region as "-r --region FILE",
+  min_stitches as "-m --min-stitches N",
   out as "-o --out FOLDER"
 }
 
@@ -39,11 +45,12 @@ fn chosen_region(options: Options) -> Region {
 fn run(options: Options) {
   repeat = read_chart(options.motif, motif.parse)
   area = chosen_region(options)
-  stitches = pattern.fill(repeat, area)
+  planned = plan.make(pattern.fill(repeat, area), options.min_stitches)
   folder = options.out.path()
   {
     io.make_folders(folder)
-    io.save("{folder}/pattern.svg", overview.pattern(area, stitches.keys()))
+    io.save("{folder}/pattern.svg", overview.pattern(area, planned))
+    io.write_stdout(summary.text(planned))
   } catch e {
     fail Failure.not_saved(e.unquoted())
   }

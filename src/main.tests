@@ -22,7 +22,41 @@ test "the pattern is drawn for a shape or a chart" with scenarios {
     expect run_command("slope --shape rectangle:2x1 --out new/out").exit_code == 0
     expect saved("new/out/pattern.svg").contains("'M44 44L60 60M60 44L76 60'")
     expect run_command("slope --region corner --out out").exit_code == 0
-    expect saved("out/pattern.svg").contains("'M44 44L60 60M60 44L76 60M60 60L76 76'")
+    expect saved("out/pattern.svg").contains("'M44 44L60 60M60 60L76 76M60 44L76 60'")
+  })
+}
+
+test "each journey is listed, and small parts are dropped and listed" with scenarios {
+  with_tool(() => {
+    expect run_command("slope -r corner -o out") == CommandResult {
+      stdout: """
+        3 stitches in 2 journeys, 0 parts dropped
+        Journey 1: 2 stitches, from hole (0,0)
+        Journey 2: 1 stitch, from hole (1,0)
+
+        """,
+    }
+
+    expect run_command("slope -r corner --min-stitches 2 -o out") == CommandResult {
+      stdout: """
+        2 stitches in 1 journey, 1 part dropped
+        Journey 1: 2 stitches, from hole (0,0)
+        Dropped: 1 stitch at (1,0)-(2,1)
+
+        """,
+    }
+
+    expect saved("out/pattern.svg").contains("'M44 44L60 60M60 60L76 76'")
+  })
+}
+
+test "a pattern with nothing left in it is still drawn" with scenarios {
+  with_tool(() => {
+    expect run_command("slope -s oval:1x1 -m 2 -o out") == CommandResult {
+      stdout: "0 stitches in 0 journeys, 1 part dropped\nDropped: 1 stitch at (0,0)-(1,1)\n",
+    }
+
+    expect saved("out/pattern.svg").contains("d=''")
   })
 }
 
@@ -41,6 +75,7 @@ test "a wrong command line is explained" with scenarios {
   (arguments, message) = each(
     ("slope -o out", "give either --shape or --region"),
     ("slope -s oval:4x4 -r corner -o out", "give either --shape or --region"),
+    ("slope -s oval:4x4 -m -1 -o out", "can't be negative"),
     ("slope -s oval:0x4 -o out", "as in oval:40x30"),
   )
 

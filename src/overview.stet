@@ -1,5 +1,6 @@
 // Pictures of the whole region.
-import ./grid { Hole, Stitch }
+import ./grid { Hole }
+import ./plan { Plan }
 import ./region { Region }
 import ./svg { Swatch }
 
@@ -7,8 +8,9 @@ fn swatch_for(region: Region, scale: Int) -> Swatch {
   Swatch { from: Hole { x: 0, y: 0 }, to: Hole { x: region.width, y: region.height }, scale }
 }
 
-// Draws the finished work, as it looks from the front.
-pub fn pattern(region: Region, stitches: [Stitch]) -> Text {
+// Draws the finished work, which looks the same from the back, but mirrored.
+pub fn pattern(region: Region, plan: Plan) -> Text {
+  stitches = plan.journeys.flat_map(journey => journey.part)
   swatch = swatch_for(region, 16)
   body = [swatch.fabric(), swatch.lines(stitches, "#1c1a17", 2)]
   svg.document("Blackwork pattern", swatch.width(), swatch.height(), body)
