@@ -3,6 +3,7 @@ import cli
 import io
 import system
 import ./chart
+import ./diagram
 import ./motif
 import ./overview
 import ./pattern
@@ -50,6 +51,10 @@ fn run(options: Options) {
   {
     io.make_folders(folder)
     io.save("{folder}/pattern.svg", overview.pattern(area, planned))
+    for index, journey in planned.journeys {
+      io.save("{folder}/journey-{(index + 1).zero_pad(3)}.svg", diagram.draw(index, journey))
+    }
+
     io.write_stdout(summary.text(planned))
   } catch e {
     fail Failure.not_saved(e.unquoted())

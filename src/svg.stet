@@ -8,6 +8,21 @@ pub data Swatch { from: Hole, to: Hole, scale: Int }
 
 pub const margin = 44
 
+// Returns the smallest swatch that holds the stitches.
+pub fn Swatch.around(stitches: [Stitch], scale: Int) -> Swatch {
+  require stitches.size > 0
+
+  var from = stitches[0].first, to = stitches[0].first
+  for stitch in stitches {
+    for hole in [stitch.first, stitch.last()] {
+      from = Hole { x: min(from.x, hole.x), y: min(from.y, hole.y) }
+      to = Hole { x: max(to.x, hole.x), y: max(to.y, hole.y) }
+    }
+  }
+
+  Swatch { from, to, scale }
+}
+
 pub fn Swatch.width(self) -> Int { @x(@to) + margin }
 pub fn Swatch.height(self) -> Int { @y(@to) + margin }
 pub fn Swatch.x(self, hole: Hole) -> Int { margin + (hole.x - @from.x) * @scale }
@@ -29,6 +44,21 @@ pub fn Swatch.fabric(self) -> Html {
     """
 }
 
+// Numbers the columns and rows of holes, or every fifth one if they're close together.
+pub fn Swatch.rulers(self) -> Html {
+  step = if @scale < 40 { 5 } else { 1 }
+  var numbers = List<Html>()
+  for x in @from.x.round_up(step)..=@to.x by step {
+    numbers.push("<text x='{@x(Hole { x, y: 0 })}' y='21' text-anchor='middle'>{x}</text>")
+  }
+
+  for y in @from.y.round_up(step)..=@to.y by step {
+    numbers.push("<text x='23' y='{@y(Hole { x: 0, y }) + 4}' text-anchor='end'>{y}</text>")
+  }
+
+  "<g font-size='10' fill='#77705f'>{numbers}</g>\n"
+}
+
 // Draws the stitches as plain lines.
 pub fn Swatch.lines(self, stitches: [Stitch], color: Str, width: Int) -> Html {
   var path = ""
@@ -37,6 +67,26 @@ pub fn Swatch.lines(self, stitches: [Stitch], color: Str, width: Int) -> Html {
   }
 
   "<path class='stitches' d='{path}' stroke='{color}' stroke-width='{width}'/>\n"
+}
+
+pub fn tag_width(number: Int) -> Int { 8 + 6 * "{number}".size }
+
+// Draws a number on a colored tag, centered at (x,y).
+pub fn tag(x: Int, y: Int, number: Int, color: Str) -> Html {
+  half_width = tag_width(number) / 2
+  plate: Html = "<rect x='{x - half_width}' y='{y - 7}' width='{2 * half_width}' height='14' rx='7' fill='{color}'/>"
+  figures: Html =
+    "<text x='{x}' y='{y + 4}' font-size='10' text-anchor='middle' fill='white'>{number}</text>"
+  "<g stroke='none'>{plate}{figures}</g>"
+}
+
+pub fn heading(baseline: Int, size: Int, words: Str) -> Html {
+  "<text x='26' y='{baseline}' font-size='{size}' font-weight='bold'>{words}</text>\n"
+}
+
+// Moves a group of pieces right and down.
+pub fn placed(x: Int, y: Int, pieces: [Html]) -> Html {
+  "<g transform='translate({x} {y})'>\n{Html.join(pieces)}</g>\n"
 }
 
 // Returns a whole file.

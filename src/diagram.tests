@@ -1,0 +1,36 @@
+import ./samples { drawn, repeated }
+
+// Lists what a piece of a diagram shows on one side: each line, with its number if it has one.
+fn lines_in(piece: Str, side: Str) -> List<Text> {
+  piece.lines().filter(line => line.starts_with("<g class='{side}'")).map(line => {
+    path = line.split_text("d='").list()[1].cut('\'').0
+    if line.cut_text("'white'>").1 is some(rest) { "{rest.cut('<').0}: {path}" } else { "{path}" }
+  })
+}
+
+test "the front is numbered in order, with the side branch in the first panel" {
+  picture = draw(0, Journey(drawn(". . . . .\n    |\n.-.-.-.-.\n\n. . . . .").keys()))
+  (way_out, some(way_home)) = picture.cut_text("The way home") else panic("there's one panel")
+  expect picture.contains("<title>Journey 1: 5 stitches, from hole (0,1)</title>")
+  expect lines_in(way_out, "front") == ["1: M44 92L92 92", "2: M140 92L140 44", "3: M140 92L188 92"]
+  expect lines_in(way_out, "back") == ["M92 92L140 92", "M140 44L140 92", "M188 92L236 92"]
+  expect lines_in(way_home, "front") == ["4: M236 92L188 92", "5: M140 92L92 92"]
+  expect lines_in(way_home, "back") == ["M188 92L140 92", "M92 92L44 92"]
+}
+
+test "no number hides another, even where every stitch is there" {
+  size = each(1, 4, 9)
+  picture = draw(0, Journey(repeated(".-.\n|X\n. .", size, size).keys()))
+  for piece in picture.split_text("The way home") {
+    tags = piece.split_text("<g stroke='none'><rect").list()[1..].map(tag => {
+      values = tag.split('\'').filter_map(value => value.to_int())
+      (values[0], values[1], values[2], values[3])
+    })
+
+    for i, (x, y, width, height) in tags {
+      for (other_x, other_y, other_width, _) in tags[..i] {
+        expect x >= other_x + other_width or other_x >= x + width or (y - other_y).abs() >= height
+      }
+    }
+  }
+}
