@@ -91,12 +91,11 @@ fn ring(x: Int, y: Int) -> Html {
   "<circle cx='{x}' cy='{y}' r='6' fill='white' stroke='#1c1a17' stroke-width='2.5'/>"
 }
 
-const key_width = 620
+const directions = "Come up at the tail of each arrow in turn, and go down at its tip. Finish on the back, at the ring."
 
 fn key() -> Html {
   """
     <g font-size="13" stroke-width="2.5">
-    <text x="26" y="58">Come up at the tail of each arrow in turn, and go down at its tip. Finish on the back, at the ring.</text>
     <path d="M28 80h26" stroke="{color(:out)}"/><text x="62" y="84">main line</text>
     <path d="M198 80h26" stroke="{color(:branch)}"/><text x="232" y="84">side branch, there and back</text>
     <path d="M438 80h26" stroke="{color(:home)}"/><text x="472" y="84">filling the gaps</text>
@@ -118,13 +117,14 @@ pub fn draw(index: Int, journey: Journey) -> Text {
 
   // The second panel goes beside the first, or below it if that makes a squarer page.
   top = 146
-  panel_width = max(swatch.width(), key_width / 2)
-  is_stacked = swatch.width() > max(swatch.height() * 3 / 2, key_width / 2)
+  panel_width = max(swatch.width(), svg.text_width / 2)
+  is_stacked = swatch.width() > max(swatch.height() * 3 / 2, svg.text_width / 2)
   (home_x, home_y) = if is_stacked { (0, top + swatch.height() + 30) } else { (panel_width, top) }
 
   title = summary.journey_line(index, journey)
-  svg.document(title, max(home_x + panel_width, key_width), home_y + swatch.height(), [
+  svg.document(title, max(home_x + panel_width, svg.text_width), home_y + swatch.height(), [
     svg.heading(32, 20, title),
+    svg.caption(directions),
     key(),
     svg.placed(0, top, [svg.heading(-2, 15, "The way out"), way_out]),
     svg.placed(home_x, home_y, [svg.heading(-2, 15, "The way home"), way_home]),

@@ -51,6 +51,7 @@ fn run(options: Options) {
   {
     io.make_folders(folder)
     io.save("{folder}/pattern.svg", overview.pattern(area, planned))
+    io.save("{folder}/map.svg", overview.map(area, planned))
     for index, journey in planned.journeys {
       io.save("{folder}/journey-{(index + 1).zero_pad(3)}.svg", diagram.draw(index, journey))
     }

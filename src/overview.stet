@@ -1,17 +1,69 @@
 // Pictures of the whole region.
+import markup
 import ./grid { Hole }
 import ./plan { Plan }
 import ./region { Region }
+import ./summary
 import ./svg { Swatch }
 
 fn swatch_for(region: Region, scale: Int) -> Swatch {
   Swatch { from: Hole { x: 0, y: 0 }, to: Hole { x: region.width, y: region.height }, scale }
 }
 
-// Draws the finished work, which looks the same from the back, but mirrored.
+// Shades the region's squares, with a rectangle for each run of them in a row.
+fn shading(swatch: Swatch, region: Region) -> Html {
+  var path = ""
+  for y in 0..region.height {
+    for x in 0..region.width {
+      square = Hole { x, y }
+      if not region.has(square) { continue }
+      if not region.has(square.moved(-1, 0)) {
+        path.add("M{swatch.x(square)} {swatch.y(square)}v{swatch.scale}")
+      }
+
+      next = square.moved(1, 0)
+      if not region.has(next) { path.add("H{swatch.x(next)}v-{swatch.scale}z") }
+    }
+  }
+
+  "<path d='{path}' fill='#b8964a' fill-opacity='0.16'/>\n"
+}
+
+// Draws the finished work.
 pub fn pattern(region: Region, plan: Plan) -> Text {
-  stitches = plan.journeys.flat_map(journey => journey.part)
   swatch = swatch_for(region, 16)
-  body = [swatch.fabric(), swatch.lines(stitches, "#1c1a17", 2)]
+  stitches = plan.journeys.flat_map(journey => journey.part)
+  body = [swatch.fabric(), shading(swatch, region), swatch.lines(stitches, "#1c1a17", 2)]
   svg.document("Blackwork pattern", swatch.width(), swatch.height(), body)
+}
+
+const thread_colors: List<Text> = [
+  "#1d5bb8", "#c2530a", "#17784a", "#8a3aa8", "#b3203f", "#0b7285", "#7a5c00",
+]
+
+fn thread_color(index: Int) -> Str { thread_colors[index % thread_colors.size] }
+
+// Shows where each journey goes and starts, and what was dropped.
+pub fn map(region: Region, plan: Plan) -> Text {
+  swatch = swatch_for(region, 26)
+  dropped = swatch.lines(plan.dropped.flat_map(part => part), "#77705f", 2)
+  var pieces: List<Html> = [swatch.fabric(), shading(swatch, region), swatch.rulers()]
+  pieces.push("<g class='dropped' stroke-dasharray='1 5'>{dropped}</g>\n")
+  for index, journey in plan.journeys {
+    pieces.push(swatch.lines(journey.part, thread_color(index), 2))
+  }
+
+  // These come last, so that no stitch is drawn over a number.
+  for index, journey in plan.journeys {
+    start = journey.start()
+    pieces.push(svg.tag(swatch.x(start), swatch.y(start), index + 1, thread_color(index)))
+  }
+
+  top = 66
+  title = summary.totals(plan)
+  svg.document(title, max(swatch.width(), svg.text_width), top + swatch.height(), [
+    svg.heading(32, 20, title),
+    svg.caption("Each journey starts at its number. Dropped parts are dotted."),
+    svg.placed(0, top, pieces),
+  ])
 }

@@ -80,9 +80,15 @@ pub fn tag(x: Int, y: Int, number: Int, color: Str) -> Html {
   "<g stroke='none'>{plate}{figures}</g>"
 }
 
+// A picture with words above it has to be at least this wide.
+pub const text_width = 680
+
 pub fn heading(baseline: Int, size: Int, words: Str) -> Html {
   "<text x='26' y='{baseline}' font-size='{size}' font-weight='bold'>{words}</text>\n"
 }
+
+// Draws a line of text below the title.
+pub fn caption(words: Str) -> Html { "<text x='26' y='58' font-size='13'>{words}</text>\n" }
 
 // Moves a group of pieces right and down.
 pub fn placed(x: Int, y: Int, pieces: [Html]) -> Html {
