@@ -114,14 +114,13 @@ fn Shape.has(self, x: Int, y: Int) -> Bool {
   }
 }
 
-// A heart is a square on its corner, with a circle on each upper side. `u` runs from 0 at its
-// middle to 1 at a side, and `v` from -1 at its top to 1 at its tip.
+// Each half of a heart is a round lobe, with a straight side that runs from it down to the tip. `u`
+// runs from 0 at the middle to 1 at a side, and `v` from -1 at the top to 1 at the tip.
 fn is_in_heart(u: F64, v: F64) -> Bool {
-  radius = F64(0.5).sqrt()
-  reach = 0.5 + radius  // How far the circles reach from the square's center, sideways and up.
-  x = u * reach
-  y = (v + 1.0) / 2.0 * (reach + 1.0) - reach
-  x + y.abs() <= 1.0 or (x - 0.5).powi(2) + (y + 0.5).powi(2) <= radius.powi(2)
+  in_lobe = (u - 0.48).powi(2) + (v + 0.48).powi(2) <= 0.52 * 0.52
+  between_lobes = u <= 0.48 and -0.48 <= v <= 0.0
+  in_wedge = v >= -0.163 and u <= (1.0 - v) * 0.767  // This side is a tangent of the lobe.
+  in_lobe or between_lobes or in_wedge
 }
 
 pub fn Shape.region(self) -> Region {

@@ -28,7 +28,7 @@ test "each outline" {
     ".###.###.",
     "#########",
     "#########",
-    "#########",
+    ".#######.",
     ".#######.",
     "..#####..",
     "...###...",
