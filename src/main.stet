@@ -3,9 +3,8 @@ import cli
 import io
 import system
 import ./chart
-import ./diagram
 import ./motif
-import ./overview
+import ./output
 import ./pattern
 import ./plan
 import ./region { Region, Shape }
@@ -30,12 +29,11 @@ Options is cli.Cli {
   out as "-o --out FOLDER"
 }
 
-// Why a run failed, with the message for the user.
-type Failure = bad_input(Text) | not_saved(Text)
+type BadInput { message: Text }
 
 fn read_chart<T: Owned>(file: cli.File, parse: fn(Str) -> T fails chart.Mistake) -> T {
-  text = io.read_text(file.path()) catch e { fail Failure.bad_input(e.unquoted()) }
-  parse(text) catch mistake { fail Failure.bad_input("{file.text()}: {mistake}") }
+  text = io.read_text(file.path()) catch e { fail BadInput { message: e.unquoted() } }
+  parse(text) catch mistake { fail BadInput { message: "{file.text()}: {mistake}" } }
 }
 
 fn chosen_region(options: Options) -> Region {
@@ -43,31 +41,34 @@ fn chosen_region(options: Options) -> Region {
   read_chart(options.region else panic("Options has a shape or a region"), region.parse)
 }
 
+fn protect_input(file: cli.File, folder: Path) {
+  if output.would_replace(folder, file.path()) {
+    fail BadInput { message: "{file.text()}: the pictures would replace this file" }
+  }
+}
+
 fn run(options: Options) {
   repeat = read_chart(options.motif, motif.parse)
   area = chosen_region(options)
-  planned = plan.make(pattern.fill(repeat, area), options.min_stitches)
   folder = options.out.path()
-  {
-    io.make_folders(folder)
-    io.save("{folder}/pattern.svg", overview.pattern(area, planned))
-    io.save("{folder}/map.svg", overview.map(area, planned))
-    for index, journey in planned.journeys {
-      io.save("{folder}/journey-{(index + 1).zero_pad(3)}.svg", diagram.draw(index, journey))
-    }
+  protect_input(options.motif, folder)
+  if options.region is some(file) { protect_input(file, folder) }
 
-    io.write_stdout(summary.text(planned))
-  } catch e {
-    fail Failure.not_saved(e.unquoted())
-  }
+  planned = plan.make(pattern.fill(repeat, area), options.min_stitches)
+  output.save(folder, area, planned)
+  io.write_stdout(summary.text(planned))
+}
+
+fn report(exit_code: u8, message: Str) -> u8 {
+  io.report(exit_code, "blackwork: {system.unquoted_line(message)}")
 }
 
 fn main() -> u8 {
   options = cli.read<Options>("blackwork") catch e { return cli.report(e) }
   run(options) catch failure {
     return match failure {
-      :bad_input(message) => io.report(2, "blackwork: {system.unquoted_line(message)}")
-      :not_saved(message) => io.report(1, "blackwork: {system.unquoted_line(message)}")
+      BadInput(bad) => report(2, bad.message)
+      io.Error(e) => report(1, e.unquoted())
     }
   }
 

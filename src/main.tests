@@ -1,5 +1,5 @@
 // These tests run the real main on a simulated machine.
-import server/scenarios { CommandResult, read_file, run_command }
+import server/scenarios { CommandResult, check_concurrent, read_file, run_command, write_file }
 
 fn with_tool(scene: fn()) {
   files: List<(Str, [u8])> = [
@@ -90,4 +90,34 @@ test "pictures that can't be saved end the run with 1" with scenarios {
     outcome = run_command("slope -s oval:4x4 -o corner")
     expect outcome.exit_code == 1 and outcome.stdout == "" and outcome.stderr.contains("corner")
   })
+}
+
+test "an earlier run's diagrams are removed, and other files are left alone" with scenarios {
+  with_tool(() => {
+    expect run_command("slope -r corner -o out").exit_code == 0
+    expect saved("out/journey-002.svg").contains("Journey 2: 1 stitch, from hole (1,0)")
+    write_file("out/journey-002 copy.svg", "mine")
+
+    expect run_command("slope -r corner -m 2 -o out").exit_code == 0
+    expect saved("out/journey-001.svg").contains("Journey 1: 2 stitches, from hole (0,0)")
+    expect saved("out/map.svg").contains("1 part dropped")
+    expect read_file("out/journey-002.svg") is none
+    expect saved("out/journey-002 copy.svg") == "mine"
+  })
+}
+
+test "a chart is never replaced by a picture" with scenarios {
+  with_tool(() => {
+    write_file("pattern.svg", saved("slope"))
+    write_file("map.svg", "#")
+    expect run_command("pattern.svg -r corner -o .")
+      == refusal("pattern.svg: the pictures would replace this file")
+    expect run_command("slope -r map.svg -o .")
+      == refusal("map.svg: the pictures would replace this file")
+    expect saved("pattern.svg") == saved("slope") and saved("map.svg") == "#"
+  })
+}
+
+test "two runs at once don't mix their pictures" with scenarios {
+  with_tool(() => check_concurrent("slope -r corner -o out", "slope -s oval:1x1 -o out"))
 }
