@@ -12,3 +12,10 @@ test "$code" = 2
 grep -q 'no such file or folder' err
 
 "$PROGRAM" --help | grep -q usage
+
+# This is about as large as a tablecloth, and has half a million stitches in one part.
+printf '. . .\n / \\\n. . .\n \\ /\n. . .\n' > diamonds
+"$PROGRAM" diamonds --shape rectangle:1000x500 --out pictures > summary
+grep -qx '500,000 stitches in 1 journey, 0 parts dropped' summary
+grep -q '>500000</text>' pictures/journey-001.svg
+rm -r pictures

@@ -1,0 +1,30 @@
+.............####.............
+.............####.............
+........##############........
+.....####################.....
+...########################...
+..##########################..
+.############################.
+##############################
+##############################
+##############################
+.############################.
+....######################....
+....######################....
+....######################....
+....######################....
+....######################....
+....######################....
+....######################....
+....######################....
+.....####################.....
+.....####################.....
+.....####################.....
+......##################......
+......##################......
+.......################.......
+........##############........
+.........############.........
+...........########...........
+.............####.............
+..............##..............
