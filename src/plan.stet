@@ -67,6 +67,11 @@ pub fn make(pattern: Set<Stitch>, min_stitches: Int) -> Plan {
     every part in result.dropped { parts.are_apart(journey.part, part) }
   }
 
+  // Nor is a large part dropped in small pieces.
+  claim every j in 0..result.dropped.size {
+    every i in 0..j { parts.are_apart(result.dropped[i], result.dropped[j]) }
+  }
+
   var journeys = List<Journey>(), dropped = List<Part>()
   found = parts.find(pattern)
   for done, part in found {
@@ -90,6 +95,10 @@ pub fn make(pattern: Set<Stitch>, min_stitches: Int) -> Plan {
 
     invariant every journey in journeys {
       every small in dropped { parts.are_apart(journey.part, small) }
+    }
+
+    invariant every j in 0..dropped.size {
+      every i in 0..j { parts.are_apart(dropped[i], dropped[j]) }
     }
 
     prove every s: Stitch { part.count_of(s) == Int(part.has(s)) }
