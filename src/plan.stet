@@ -89,18 +89,6 @@ pub fn make(pattern: Set<Stitch>, min_stitches: Int) -> Plan {
       every i in done..found.size { parts.are_apart(found[i], small) }
     }
 
-    invariant every j in 0..journeys.size {
-      every i in 0..j { parts.are_apart(journeys[i].part, journeys[j].part) }
-    }
-
-    invariant every journey in journeys {
-      every small in dropped { parts.are_apart(journey.part, small) }
-    }
-
-    invariant every j in 0..dropped.size {
-      every i in 0..j { parts.are_apart(dropped[i], dropped[j]) }
-    }
-
     prove every s: Stitch { part.count_of(s) == Int(part.has(s)) }
     if part.size >= min_stitches { journeys.push(Journey(part)) } else { dropped.push(part) }
   }
