@@ -16,3 +16,17 @@
    dropped only if it has fewer stitches than I chose.
 5. The pattern is my motif, repeated over all of my region, and nothing sticks out of it.
 6. If I follow a diagram's numbers, I sew the pattern in the picture.
+
+## Other rules
+- A stitch joins two neighboring holes, straight or diagonally. A longer line is several stitches.
+- Without `--min-stitches`, nothing is dropped. A plan with no journeys left still succeeds.
+- A region chart's empty margins are cut off, so its holes are counted from its filled squares.
+- A square is in a shape if its center is. A repeat that can't be centered exactly is half a square
+  up or to the left.
+- Journeys and dropped parts are listed in the reading order of their first holes.
+- A route goes as straight as it can, and at a fork it takes the shorter ways first. It isn't
+  promised to have the fewest side branches. The same input always gives the same route.
+- Only files named exactly as the program names its pictures are removed from the folder. A run is
+  refused if one of them is its own motif or region. Runs that share a folder take turns.
+- A run that's cut short may leave some of its pictures unwritten, and is mended by running it again.
+- A region has no size limit but memory. If that runs out, the exit code is 102.
