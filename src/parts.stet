@@ -10,9 +10,27 @@ pub spec fn are_apart(one: [Stitch], other: [Stitch]) -> Bool {
   }
 }
 
+// Each stitch after the first shares a hole with an earlier one, so all are joined to the first.
+pub spec fn is_connected(part: [Stitch]) -> Bool {
+  part.size > 0 and every i in 1..part.size {
+    any j in 0..i { part[j].meets(part[i]) }
+  }
+}
+
+// However a connected part's stitches are shared out between two heaps, the heaps touch.
+pub proof fn cannot_be_split(part: [Stitch], one: [Stitch], other: [Stitch]) {
+  require is_connected(part) and are_apart(one, other)
+  require every s in part { one.has(s) or other.has(s) }
+
+  claim (every s in part { one.has(s) }) or (every s in part { other.has(s) })
+
+  prove every i in 0..part.size { one.has(part[i]) == one.has(part[0]) }
+}
+
 // Moves the stitches that end at the hole from `left` to `part`.
 fn gather(edit part: Part, edit left: Set<Stitch>, hole: Hole) {
   claim (old part).is_prefix_of(part)
+  claim every i in (old part).size..part.size { part[i].touches(hole.x, hole.y) }
   claim every s: Stitch {
     left.has(s) == ((old left).has(s) and not s.touches(hole.x, hole.y))
   }
@@ -28,7 +46,9 @@ fn gather(edit part: Part, edit left: Set<Stitch>, hole: Hole) {
 
 // Removes the seed from `left`, with all that's joined to it.
 fn take_part(edit left: Set<Stitch>, seed: Stitch) -> Part {
+  proved require left.has(seed)
   claim not left.has(seed)
+  claim is_connected(result)
   claim every s: Stitch {
     result.count_of(s) + Int(left.has(s)) == Int((old left).has(s))
   }
@@ -40,6 +60,11 @@ fn take_part(edit left: Set<Stitch>, seed: Stitch) -> Part {
   var part = Part(), done = 0
   gather(edit part, edit left, seed.first)
   while done < part.size {
+    invariant is_connected(part)
+    invariant every i in 0..done {
+      every b in left { not part[i].meets(b) }
+    }
+
     stitch = part[done]
     gather(edit part, edit left, stitch.first)
     gather(edit part, edit left, stitch.last())
@@ -54,6 +79,9 @@ pub fn find(pattern: Set<Stitch>) -> List<Part> {
   // Each of the pattern's stitches is in just one part, and no other stitch is in any.
   claim every s: Stitch { result.sum(part => part.count_of(s)) == Int(pattern.has(s)) }
 
+  // Stitches that aren't joined are never put together.
+  claim every part in result { is_connected(part) }
+
   // Stitches that share a hole are never split up.
   claim every j in 0..result.size {
     every i in 0..j { are_apart(result[i], result[j]) }
@@ -66,6 +94,7 @@ pub fn find(pattern: Set<Stitch>) -> List<Part> {
     }
 
     invariant every s in left { _rest.has(s) }
+    invariant every part in found { is_connected(part) }
     invariant every part in found {
       every a in part {
         every b in left { not a.meets(b) }

@@ -56,6 +56,15 @@ pub fn make(pattern: Set<Stitch>, min_stitches: Int) -> Plan {
   claim every journey in result.journeys { journey.part.size >= min_stitches }
   claim every part in result.dropped { part.size < min_stitches }
 
+  // No stitch is listed twice, so a part's size is its true count of stitches.
+  claim every journey in result.journeys {
+    every s: Stitch { journey.part.count_of(s) <= 1 }
+  }
+
+  // Separate pieces never share a thread, and aren't listed as one dropped part.
+  claim every journey in result.journeys { parts.is_connected(journey.part) }
+  claim every part in result.dropped { parts.is_connected(part) }
+
   // Stitches that are joined aren't split between two threads, or partly dropped.
   claim every j in 0..result.journeys.size {
     every i in 0..j {
