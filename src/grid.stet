@@ -13,6 +13,13 @@ pub fn Hole.is_before(self, other: Hole) -> Bool {
 
 pub fn Hole.moved(self, dx: Int, dy: Int) -> Hole { Hole { x: @x + dx, y: @y + dy } }
 
+pub spec fn Hole.is_next_to(self, other: Hole) -> Bool {
+  max((other.x - @x).abs(), (other.y - @y).abs()) == 1
+}
+
+// Sums and differences of such coordinates can't overflow. No region is nearly this large.
+pub spec fn is_in_range(x: Int, y: Int) -> Bool { x.abs() <= 1 << 60 and y.abs() <= 1 << 60 }
+
 // The way that a stitch runs from its first hole.
 pub table Slant | dx: Int | dy: Int {
   across        | 1       | 0
@@ -59,6 +66,10 @@ pub spec fn Stitch.touches(self, x: Int, y: Int) -> Bool {
 // The two stitches share a hole. Diagonals that only cross don't meet.
 pub spec fn Stitch.meets(self, other: Stitch) -> Bool {
   other.touches(@first.x, @first.y) or other.touches(@first.x + @slant.dx, @first.y + @slant.dy)
+}
+
+pub spec fn Stitch.is_in_range(self) -> Bool {
+  is_in_range(@first.x, @first.y) and is_in_range(@first.x + @slant.dx, @first.y + @slant.dy)
 }
 
 // Returns all the stitches that could end at this hole, clockwise from the right.

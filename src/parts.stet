@@ -17,6 +17,20 @@ pub spec fn is_connected(part: [Stitch]) -> Bool {
   }
 }
 
+// What's true of the first stitch, and passes from any stitch to those it meets, is true of all.
+pub proof fn spreads_to_all(part: [Stitch], holds: fn(Stitch) -> Bool) {
+  require is_connected(part) and holds(part[0])
+  require every a in part {
+    every b in part {
+      if holds(a) and a.meets(b) { holds(b) }
+    }
+  }
+
+  claim every s in part { holds(s) }
+
+  if part.size > 1 { spreads_to_all(part[..part.size - 1], holds) }
+}
+
 // However a connected part's stitches are shared out between two heaps, the heaps touch.
 pub proof fn cannot_be_split(part: [Stitch], one: [Stitch], other: [Stitch]) {
   require is_connected(part) and are_apart(one, other)

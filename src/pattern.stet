@@ -14,6 +14,7 @@ spec fn belongs(stitch: Stitch, motif: Motif, region: Region) -> Bool {
 // Returns the pattern's stitches, with their first holes in reading order.
 pub fn fill(motif: Motif, region: Region) -> Set<Stitch> {
   claim every stitch: Stitch { result.has(stitch) == belongs(stitch, motif, region) }
+  claim every stitch in result { stitch.is_in_range() }
 
   left = (region.width - motif.width).floor_div(2)
   top = (region.height - motif.height).floor_div(2)

@@ -11,6 +11,7 @@ pub type Journey { pub readonly part: Part, pub readonly passes: List<Pass> }
   claim needle.comes_home(@passes)
 
 pub fn Journey.new(take part: Part) -> Journey {
+  proved require parts.is_connected(part) and every s in part { s.is_in_range() }
   claim result.part == old part
 
   passes = needle.sew(part, route.choose(part))
@@ -45,6 +46,8 @@ pub data Plan { journeys: List<Journey>, dropped: List<Part> }
 
 // Keeps the parts that have at least `min_stitches`.
 pub fn make(pattern: Set<Stitch>, min_stitches: Int) -> Plan {
+  proved require every s in pattern { s.is_in_range() }
+
   // Each side of the fabric gets one layer of thread on each of the pattern's stitches, unless that
   // stitch is listed as dropped, and none anywhere else.
   claim every s: Stitch, side: Side {
@@ -99,6 +102,7 @@ pub fn make(pattern: Set<Stitch>, min_stitches: Int) -> Plan {
     }
 
     prove every s: Stitch { part.count_of(s) == Int(part.has(s)) }
+    prove every s in part { pattern.has(s) }
     if part.size >= min_stitches { journeys.push(Journey(part)) } else { dropped.push(part) }
   }
 

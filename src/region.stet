@@ -5,6 +5,7 @@ import ./grid { Hole, Stitch }
 type Extent = Int where it >= 1
 
 pub type Region { pub readonly width: Extent, pub readonly height: Extent, filled: List<Bool> }
+  claim @filled.size == @width * @height
 
 pub fn Region.has(self, square: Hole) -> Bool {
   claim result == @is_filled(square.x, square.y)

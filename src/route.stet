@@ -5,12 +5,58 @@
 // make a route more or less pleasant to sew. The needle checks that it's complete.
 import ./grid { Hole, Stitch }
 import ./needle { Move }
+import ./parts
 
 // A node of the tree. A hole has a stop for each time that the unfolding arrives at it.
 data Stop { hole: Hole, neighbors: List<Int> }
 
+// The stop from which the unfolding arrived at this one. The first stop is its own origin.
+spec fn origin(stops: [Stop], stop: Int) -> Int {
+  if 0 < stop < stops.size { stops[stop].neighbors.get(0) else 0 } else { 0 }
+}
+
+// Each stop is linked to an earlier one, its origin. Both ends list each link once, and there are
+// no other links.
+spec fn is_tree(stops: [Stop]) -> Bool {
+  stops.size > 0
+    and (every stop in 1..stops.size {
+      0 <= origin(stops, stop) < stop
+        and stops[origin(stops, stop)].hole.is_next_to(stops[stop].hole)
+    })
+    and every stop in 0..stops.size {
+      every other: Int {
+        stops[stop].neighbors.count_of(other) == Int(
+          0 <= other < stops.size
+            and other != stop
+            and (origin(stops, stop) == other or origin(stops, other) == stop)
+        )
+      }
+    }
+}
+
+// The stitch runs between the holes of these two stops.
+spec fn runs_between(stitch: Stitch, stops: [Stop], one: Int, other: Int) -> Bool {
+  0 <= one < stops.size
+    and 0 <= other < stops.size
+    and stitch.joins(stops[one].hole, stops[other].hole)
+}
+
+// How many of the tree's links lie along the stitch.
+spec fn links_along(stops: [Stop], stitch: Stitch) -> Int {
+  range_list(0, stops.size).count(stop => runs_between(stitch, stops, origin(stops, stop), stop))
+}
+
 // Returns the unused stitch at this hole that turns the least, with the hole that it leads to.
 fn straightest(unused: Set<Stitch>, hole: Hole, came_from: Hole) -> (Stitch, Hole)? {
+  proved require grid.is_in_range(hole.x, hole.y)
+  proved require grid.is_in_range(came_from.x, came_from.y) or came_from.is_next_to(hole)
+  claim never panics
+  claim if result is some((stitch, next)) {
+    unused.has(stitch) and stitch.joins(hole, next)
+  } else {
+    every s in unused { not s.touches(hole.x, hole.y) }
+  }
+
   heading = F64(hole.y - came_from.y).atan2(F64(hole.x - came_from.x))
   hole.stitches()
     .filter(stitch => unused.has(stitch))
@@ -18,11 +64,58 @@ fn straightest(unused: Set<Stitch>, hole: Hole, came_from: Hole) -> (Stitch, Hol
     .min_by(((_, next)) => -(F64(next.y - hole.y).atan2(F64(next.x - hole.x)) - heading).cos())
 }
 
+// Adds a stop at the hole, and links it to the stop `here`.
+fn add_stop(edit stops: List<Stop>, here: Int, hole: Hole) {
+  proved require is_tree(stops) and 0 <= here < stops.size and stops[here].hole.is_next_to(hole)
+  claim stops.size == old stops.size + 1 and stops[old stops.size].hole == hole
+  claim every i in 0..old stops.size { stops[i].hole == (old stops)[i].hole }
+  claim is_tree(stops)
+  claim every s: Stitch {
+    links_along(stops, s) == links_along(old stops, s) + Int(s.joins((old stops)[here].hole, hole))
+  }
+
+  spec before = stops
+  prove every i in 1..stops.size { stops[i].neighbors.count_of(origin(stops, i)) == 1 }
+  stops[here].neighbors.push(stops.size)
+  stops.push(Stop { hole, neighbors: [here] })
+  prove every i in 0..before.size { origin(stops, i) == origin(before, i) }
+  prove origin(stops, before.size) == here
+}
+
 // Follows stitches for as long as it can, and then backs up to a hole that has more.
 fn unfold(part: [Stitch]) -> List<Stop> {
+  proved require parts.is_connected(part) and every s in part { s.is_in_range() }
+  claim is_tree(result)
+  claim every s: Stitch { links_along(result, s) == Int(part.has(s)) }
+  claim never panics
+  claim terminates
+
   var unused = Set.of(part), trail: List<Int> = [0]
   var stops: List<Stop> = [Stop { hole: part[0].first, neighbors: [] }]
+  spec var reached = SpecSet<Hole>().with_key(part[0].first)
   while trail.last() is some(here) {
+    invariant is_tree(stops)
+    invariant every stop in trail { 0 <= stop < stops.size }
+    invariant every stop in stops { grid.is_in_range(stop.hole.x, stop.hole.y) }
+
+    invariant every s: Stitch {
+      links_along(stops, s) + Int(unused.has(s)) == Int(part.has(s))
+    }
+
+    invariant reached.has(part[0].first)
+    invariant every s in part {
+      unused.has(s) or (reached.has(s.first) and reached.has(s.last()))
+    }
+
+    invariant every s in unused { part.has(s) }
+    invariant every h: Hole, s: Stitch {
+      if reached.has(h) and unused.has(s) and s.touches(h.x, h.y) {
+        any stop in trail { stops[stop].hole == h }
+      }
+    }
+
+    decreases 2 * unused.size + trail.size
+
     hole = stops[here].hole
     came_from = if trail.size > 1 { stops[trail[trail.size - 2]].hole } else { hole.moved(-1, 0) }
     some((stitch, next)) = straightest(unused, hole, came_from) else {
@@ -31,11 +124,13 @@ fn unfold(part: [Stitch]) -> List<Stop> {
     }
 
     unused.swap_remove(stitch)
-    stops[here].neighbors.push(stops.size)
     trail.push(stops.size)
-    stops.push(Stop { hole: next, neighbors: [here] })
+    add_stop(edit stops, here, next)
+    spec reached = reached.with_key(hole).with_key(next)
   }
 
+  prove every s in unused { not reached.has(s.first) and not reached.has(s.last()) }
+  proof parts.spreads_to_all(part, s => not unused.has(s))
   stops
 }
 
@@ -82,6 +177,7 @@ fn reaches(stops: [Stop], root: Int) -> List<Int> {
 // so they're the side branches, and the longest carries the line on.
 pub fn choose(part: [Stitch]) -> List<Move> {
   require part.size > 0
+  proved require parts.is_connected(part) and every s in part { s.is_in_range() }
 
   stops = unfold(part)
   start = best_start(stops)
