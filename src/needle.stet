@@ -39,6 +39,31 @@ pub spec fn has_no_jump(passes: [Pass]) -> Bool {
   }
 }
 
+// The holes between the start and the needle, with the start first, once it has made these moves.
+// Before a move, the needle backs up only as far as it has to.
+pub spec fn trail_after(route: [Move]) -> [Hole] {
+  move = route.last() else return []
+  trail = trail_after(route[..route.size - 1])
+  trail[..trail.find_last_where(hole => hole == move.from) else 0] + [move.from, move.to]
+}
+
+// Each move leaves from a hole that's on the way home from the one before it.
+pub spec fn can_follow(route: [Move]) -> Bool {
+  every i in 1..route.size { trail_after(route[..i]).has(route[i].from) }
+}
+
+pub spec fn times_begun(route: [Move], stitch: Stitch) -> Int {
+  route.count(move => stitch.joins(move.from, move.to))
+}
+
+// The route can be followed, and has one move for each of the part's stitches and no others.
+pub spec fn is_route_for(part: [Stitch], route: [Move]) -> Bool {
+  route.size > 0
+    and can_follow(route)
+    and (every move in route { move.from.is_next_to(move.to) })
+    and (every s: Stitch { times_begun(route, s) == Int(part.has(s)) })
+}
+
 // `gaps` has the passes that are still owed, with the next one last.
 type Needle { start: Hole, at: Hole, passes: List<Pass>, gaps: List<Pass> }
   claim is_one_thread(@passes) and has_no_jump(@passes) and has_no_jump(@gaps)

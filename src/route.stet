@@ -2,49 +2,15 @@
 //
 // The part is first unfolded into a tree, by cutting its loops open. The longest line through that
 // tree becomes the main line, and all else hangs from it as side branches. The choices here only
-// make a route more or less pleasant to sew. The needle checks that it's complete.
+// make a route more or less pleasant to sew. The proof that it's complete doesn't depend on them.
+part route_proofs
+
 import ./grid { Hole, Stitch }
 import ./needle { Move }
 import ./parts
 
 // A node of the tree. A hole has a stop for each time that the unfolding arrives at it.
 data Stop { hole: Hole, neighbors: List<Int> }
-
-// The stop from which the unfolding arrived at this one. The first stop is its own origin.
-spec fn origin(stops: [Stop], stop: Int) -> Int {
-  if 0 < stop < stops.size { stops[stop].neighbors.get(0) else 0 } else { 0 }
-}
-
-// Each stop is linked to an earlier one, its origin. Both ends list each link once, and there are
-// no other links.
-spec fn is_tree(stops: [Stop]) -> Bool {
-  stops.size > 0
-    and (every stop in 1..stops.size {
-      0 <= origin(stops, stop) < stop
-        and stops[origin(stops, stop)].hole.is_next_to(stops[stop].hole)
-    })
-    and every stop in 0..stops.size {
-      every other: Int {
-        stops[stop].neighbors.count_of(other) == Int(
-          0 <= other < stops.size
-            and other != stop
-            and (origin(stops, stop) == other or origin(stops, other) == stop)
-        )
-      }
-    }
-}
-
-// The stitch runs between the holes of these two stops.
-spec fn runs_between(stitch: Stitch, stops: [Stop], one: Int, other: Int) -> Bool {
-  0 <= one < stops.size
-    and 0 <= other < stops.size
-    and stitch.joins(stops[one].hole, stops[other].hole)
-}
-
-// How many of the tree's links lie along the stitch.
-spec fn links_along(stops: [Stop], stitch: Stitch) -> Int {
-  range_list(0, stops.size).count(stop => runs_between(stitch, stops, origin(stops, stop), stop))
-}
 
 // Returns the unused stitch at this hole that turns the least, with the hole that it leads to.
 fn straightest(unused: Set<Stitch>, hole: Hole, came_from: Hole) -> (Stitch, Hole)? {
@@ -138,6 +104,9 @@ fn unfold(part: [Stitch]) -> List<Stop> {
 data Link { stop: Int, parent: Int }
 
 fn children(stops: [Stop], link: Link) -> List<Link> {
+  claim are_children(stops, link, result)
+  claim every child in result { stops[link.stop].neighbors.has(child.stop) }
+
   stops[link.stop].neighbors
     .filter(stop => stop != link.parent)
     .map(stop => Link { stop, parent: link.stop })
@@ -145,19 +114,57 @@ fn children(stops: [Stop], link: Link) -> List<Link> {
 
 // Lists all the stops, from the root to the one that's farthest from it.
 fn spread(stops: [Stop], root: Int) -> List<Link> {
+  proved require is_tree(stops) and 0 <= root < stops.size
+  claim result.size == stops.size
+  claim every link in result {
+    0 <= link.stop < stops.size and 0 <= link.parent < stops.size
+  }
+
+  claim never panics
+  claim terminates
+
+  proof hangs_from_any_stop(stops, root)
+  spec var seen = range_list(0, stops.size).map(_ => false)
   var links: List<Link> = [Link { stop: root, parent: root }], done = 0
   while done < links.size {
-    links += children(stops, links[done])
+    invariant 0 <= done <= links.size
+    invariant is_walk(stops, root, seen, links[done..])
+    invariant done == seen.count_of(true)
+    invariant every link in links[..done] {
+      0 <= link.stop < stops.size and 0 <= link.parent < stops.size
+    }
+
+    decreases stops.size - done
+
+    link = links[done]
+    spec before = links[done..]
+    prove before.count_of(link) > 0
+    prove is_due(stops, root, seen, link)
+    next = children(stops, link)
+    links += next
     done += 1
+    prove [link] + links[done..] == before + next
+    proof walk_goes_on(stops, root, seen, before, link, next, links[done..])
+    spec seen = seen.with_item_at(link.stop, true)
   }
+
+  proof walk_sees_all(stops, root, seen)
 
   links
 }
 
-fn farthest(stops: [Stop], root: Int) -> Int { spread(stops, root)[stops.size - 1].stop }
+fn farthest(stops: [Stop], root: Int) -> Int {
+  proved require is_tree(stops) and 0 <= root < stops.size
+  claim 0 <= result < stops.size
+
+  spread(stops, root)[stops.size - 1].stop
+}
 
 // Returns the end of the tree's longest line that comes first in reading order.
 fn best_start(stops: [Stop]) -> Int {
+  proved require is_tree(stops)
+  claim 0 <= result < stops.size
+
   one_end = farthest(stops, 0)
   other_end = farthest(stops, one_end)
   if stops[one_end].hole.is_before(stops[other_end].hole) { one_end } else { other_end }
@@ -165,12 +172,29 @@ fn best_start(stops: [Stop]) -> Int {
 
 // Returns, for each stop, how many stitches the longest line beyond it has.
 fn reaches(stops: [Stop], root: Int) -> List<Int> {
+  proved require is_tree(stops) and 0 <= root < stops.size
+  claim result.size == stops.size
+  claim every reach in result { 0 <= reach < stops.size }
+  claim never panics
+
   var reach = List.filled(stops.size, 0)
-  for link in reverse spread(stops, root)[1..] {
+  for at, link in reverse spread(stops, root)[1..] {
+    invariant reach.size == stops.size and every r in reach { 0 <= r < stops.size - at }
+
     reach[link.parent] = max(reach[link.parent], reach[link.stop] + 1)
   }
 
   reach
+}
+
+// Returns the links that lead on from this one, starting with the one that reaches farthest.
+fn longest_first(stops: [Stop], link: Link, reach: [Int]) -> List<Link> {
+  proved require is_tree(stops) and 0 <= link.stop < stops.size
+  proved require reach.size == stops.size and every length in reach { length >= 0 }
+  claim are_children(stops, link, result)
+  claim never panics
+
+  children(stops, link).sorted_by(child => -reach[child.stop])
 }
 
 // Returns a move for each stitch of a connected part. At a fork, the shorter ways are taken first,
@@ -178,18 +202,71 @@ fn reaches(stops: [Stop], root: Int) -> List<Int> {
 pub fn choose(part: [Stitch]) -> List<Move> {
   require part.size > 0
   proved require parts.is_connected(part) and every s in part { s.is_in_range() }
+  claim needle.is_route_for(part, result)
+  claim never panics
+  claim terminates
 
   stops = unfold(part)
   start = best_start(stops)
   reach = reaches(stops, start)
   var moves = List<Move>(), waiting: List<Link> = [Link { stop: start, parent: start }]
+  proof hangs_from_any_stop(stops, start)
+  spec var seen = range_list(0, stops.size).map(_ => false)
+  spec var forks = range_list(0, 1)
+  spec var trail = [stops[start].hole][..]
   while waiting.pop() is some(link) {
-    if link.stop != start {
-      moves.push(Move { from: stops[link.parent].hole, to: stops[link.stop].hole })
+    invariant is_walk(stops, start, seen, waiting)
+    invariant trail == if moves.size == 0 { [stops[start].hole] } else { needle.trail_after(moves) }
+    invariant seen[start] or (moves.size == 0 and waiting == [Link { stop: start, parent: start }])
+    invariant are_on_trail(stops, waiting, forks, trail)
+    invariant needle.can_follow(moves)
+    invariant every move in moves { move.from.is_next_to(move.to) }
+    invariant every s: Stitch {
+      needle.times_begun(moves, s) == seen_along(stops, start, seen, s)
     }
 
-    waiting += children(stops, link).sorted_by(child => -reach[child.stop])
+    decreases seen.count_of(false)
+
+    spec before = waiting + [link]
+    prove before.count_of(link) > 0
+    prove is_due(stops, start, seen, link)
+    prove 0 <= link.stop < stops.size and 0 <= link.parent < stops.size
+    if link.stop != start {
+      move = Move { from: stops[link.parent].hole, to: stops[link.stop].hole }
+      proof one_more_move(moves, move, trail, forks[waiting.size])
+      prove move.from.is_next_to(move.to)
+      moves.push(move)
+      spec trail = needle.trail_after(moves)
+    }
+
+    spec forks = forks[..waiting.size]
+    prove are_on_trail(stops, waiting, forks, trail)
+    prove trail.size > 0 and trail[trail.size - 1] == stops[link.stop].hole
+    next = longest_first(stops, link, reach)
+    prove every child in next { next.count_of(child) > 0 and child.parent == link.stop }
+    waiting += next
+    spec forks = forks + next.map(_ => trail.size - 1)
+    proof walk_goes_on(stops, start, seen, before, link, next, waiting)
+    prove every s: Stitch {
+      needle.times_begun(moves, s)
+        == seen_along(stops, start, seen.with_item_at(link.stop, true), s)
+    } by {
+      one_more_seen(stops, start, seen, link.stop, s)
+    }
+
+    spec seen = seen.with_item_at(link.stop, true)
   }
+
+  proof walk_sees_all(stops, start, seen)
+  prove every s: Stitch {
+    seen_along(stops, start, seen, s) == hung_along(stops, start, s)
+  }
+
+  prove every s: Stitch { hung_along(stops, start, s) == links_along(stops, s) } by {
+    any_root_has_the_same_links(stops, start, s)
+  }
+
+  prove needle.times_begun(moves, part[0]) == 1
 
   moves
 }
