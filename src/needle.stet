@@ -81,6 +81,13 @@ spec fn Needle.sewn_or_owed(self, stitch: Stitch, side: Side) -> Int {
   layers(@passes, stitch, side) + layers(@gaps, stitch, side)
 }
 
+// Its gaps lead back along the start of this trail.
+spec fn Needle.is_on(self, trail: [Hole]) -> Bool {
+  @gaps.size < trail.size
+    and trail[0] == @start
+    and every i, gap in @gaps { gap.from == trail[i + 1] }
+}
+
 // On each side, each of the part's stitches is sewn, owed or not yet begun.
 spec fn Needle.accounts_for(self, part: [Stitch], unsewn: Set<Stitch>) -> Bool {
   every s: Stitch, side: Side {
@@ -91,6 +98,9 @@ spec fn Needle.accounts_for(self, part: [Stitch], unsewn: Set<Stitch>) -> Bool {
 // Sews on to a neighboring hole, and returns the stitch that this begins.
 fn Needle.go_out(edit self, to: Hole) -> Stitch {
   claim @passes.size > 0
+  claim result.joins(old @at, to)
+  claim @start == old @start and @gaps.size == old @gaps.size + 1 and @at == to
+  claim (old @gaps).is_prefix_of(@gaps)
   claim every s: Stitch, side: Side {
     @sewn_or_owed(s, side) == (old self).sewn_or_owed(s, side) + Int(s == result)
   }
@@ -109,6 +119,7 @@ fn Needle.go_out(edit self, to: Hole) -> Stitch {
 }
 
 fn Needle.fill_gap(edit self) {
+  claim @start == old @start and @gaps == (old @gaps)[..old @gaps.size - 1]
   claim @passes.size > 0
   claim every s: Stitch, side: Side { @sewn_or_owed(s, side) == (old self).sewn_or_owed(s, side) }
 
@@ -119,28 +130,49 @@ fn Needle.fill_gap(edit self) {
 
 // `route` has a move for each of the part's stitches, in the order that they're begun. Before each
 // move, the needle fills gaps until it's at the right hole, and after the last it goes home. A
-// route that's wrong is a bug, and panics.
+// caller has to prove that its route is right, so the panics here are only a second line of
+// defense.
 pub fn sew(part: [Stitch], route: [Move]) -> List<Pass> {
+  proved require is_route_for(part, route)
+  claim never panics
+  claim terminates
   claim every s: Stitch, side: Side { layers(result, s, side) == Int(part.has(s)) }
   claim is_one_thread(result) and has_no_jump(result) and comes_home(result)
 
   start = (route.first() else panic("the route is empty")).from
   var needle = Needle { start, at: start, passes: [], gaps: [] }, unsewn = Set.of(part)
-  for move in route {
-    invariant needle.accounts_for(part, unsewn)
+  for done, move in route {
+    spec trail = if done == 0 { [start] } else { trail_after(route[..done]) }
 
+    invariant needle.accounts_for(part, unsewn)
+    invariant needle.is_on(trail) and needle.gaps.size == trail.size - 1
+    invariant every s: Stitch {
+      times_begun(route[..done], s) + Int(unsewn.has(s)) == Int(part.has(s))
+    }
+
+    spec fork = trail.find_last_where(hole => hole == move.from) else 0
+    prove trail.has(move.from)
     while needle.at != move.from {
       invariant needle.accounts_for(part, unsewn)
+      invariant needle.is_on(trail) and needle.gaps.size >= fork
+      decreases needle.gaps.size
 
       needle.fill_gap()
     }
 
+    prove needle.gaps.size == fork
+    prove trail_after(route[..done + 1]) == trail[..fork] + [move.from, move.to]
+    prove every s: Stitch { times_begun(route[..done + 1], s) <= times_begun(route, s) }
     if not unsewn.swap_remove(needle.go_out(move.to)) { panic("the route has a stitch too many") }
   }
 
+  prove route[..route.size] == route
+  prove every s: Stitch { not unsewn.has(s) }
+  prove if unsewn.size > 0 { unsewn.has(unsewn.keys()[0]) }
   if not unsewn.is_empty() { panic("the route leaves out a stitch") }
   while not needle.gaps.is_empty() {
     invariant needle.accounts_for(part, unsewn)
+    decreases needle.gaps.size
 
     needle.fill_gap()
   }

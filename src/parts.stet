@@ -43,6 +43,9 @@ pub proof fn cannot_be_split(part: [Stitch], one: [Stitch], other: [Stitch]) {
 
 // Moves the stitches that end at the hole from `left` to `part`.
 fn gather(edit part: Part, edit left: Set<Stitch>, hole: Hole) {
+  proved require grid.is_in_range(hole.x, hole.y)
+  claim never panics
+  claim part.size + left.size == old part.size + old left.size
   claim (old part).is_prefix_of(part)
   claim every i in (old part).size..part.size { part[i].touches(hole.x, hole.y) }
   claim every s: Stitch {
@@ -60,7 +63,9 @@ fn gather(edit part: Part, edit left: Set<Stitch>, hole: Hole) {
 
 // Removes the seed from `left`, with all that's joined to it.
 fn take_part(edit left: Set<Stitch>, seed: Stitch) -> Part {
-  proved require left.has(seed)
+  proved require left.has(seed) and every s in left { s.is_in_range() }
+  claim never panics
+  claim terminates
   claim not left.has(seed)
   claim is_connected(result)
   claim every s: Stitch {
@@ -79,6 +84,8 @@ fn take_part(edit left: Set<Stitch>, seed: Stitch) -> Part {
       every b in left { not part[i].meets(b) }
     }
 
+    decreases part.size + left.size - done
+
     stitch = part[done]
     gather(edit part, edit left, stitch.first)
     gather(edit part, edit left, stitch.last())
@@ -90,6 +97,10 @@ fn take_part(edit left: Set<Stitch>, seed: Stitch) -> Part {
 
 // Returns the parts in the order in which the pattern first reaches them.
 pub fn find(pattern: Set<Stitch>) -> List<Part> {
+  proved require every s in pattern { s.is_in_range() }
+  claim never panics
+  claim terminates
+
   // Each of the pattern's stitches is in just one part, and no other stitch is in any.
   claim every s: Stitch { result.sum(part => part.count_of(s)) == Int(pattern.has(s)) }
 

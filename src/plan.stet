@@ -13,6 +13,8 @@ pub type Journey { pub readonly part: Part, pub readonly passes: List<Pass> }
 pub fn Journey.new(take part: Part) -> Journey {
   proved require parts.is_connected(part) and every s in part { s.is_in_range() }
   claim result.part == old part
+  claim never panics
+  claim terminates
 
   passes = needle.sew(part, route.choose(part))
   Journey { part, passes }
@@ -47,6 +49,10 @@ pub data Plan { journeys: List<Journey>, dropped: List<Part> }
 // Keeps the parts that have at least `min_stitches`.
 pub fn make(pattern: Set<Stitch>, min_stitches: Int) -> Plan {
   proved require every s in pattern { s.is_in_range() }
+
+  // Every pattern gets a plan.
+  claim never panics
+  claim terminates
 
   // Each side of the fabric gets one layer of thread on each of the pattern's stitches, unless that
   // stitch is listed as dropped, and none anywhere else.
