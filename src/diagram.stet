@@ -1,10 +1,7 @@
 // The numbered diagram of one journey, with a panel for the way out and one for the way home.
-//
-// Only the passes on the front have numbers, so each stitch has just one. The back needs none,
-// since it always leads from the tip of one arrow to the tail of the next.
 import markup
 import ./grid { Hole, Stitch }
-import ./needle { Pass }
+import ./guide { Arrow, Dash, Panel }
 import ./plan { Journey, Leg }
 import ./summary
 import ./svg { Swatch }
@@ -13,18 +10,6 @@ table color(leg: Leg) -> Str {
   :out    => "#1d5bb8"
   :branch => "#c2530a"
   :home   => "#17784a"
-}
-
-// A pass, with its leg and the number of the latest pass on the front.
-data Step { pass: Pass, leg: Leg, number: Int }
-
-fn steps_of(journey: Journey) -> List<Step> {
-  legs = journey.legs()
-  List.filled_by(legs.size, i => Step { pass: journey.passes[i], leg: legs[i], number: i / 2 + 1 })
-}
-
-fn Step.stitch(self) -> Stitch {
-  Stitch.between(@pass.from, @pass.to) else panic("a journey has no jumps")
 }
 
 fn is_crossed(stitch: Stitch, part: Set<Stitch>) -> Bool {
@@ -42,43 +27,41 @@ fn scale_for(part: Set<Stitch>) -> Int {
 }
 
 // A number sits at the middle of its stitch, or higher up if another stitch crosses it there.
-fn label(swatch: Swatch, step: Step, part: Set<Stitch>) -> Html {
-  stitch = step.stitch()
+fn label(swatch: Swatch, arrow: Arrow, part: Set<Stitch>) -> Html {
+  stitch = arrow.stitch()
   along = swatch.scale * (if is_crossed(stitch, part) { 28 } else { 50 }) / 100
   x = swatch.x(stitch.first) + stitch.slant.dx * along
   y = swatch.y(stitch.first) + stitch.slant.dy * along
-  svg.tag(x, y, step.number, color(step.leg))
+  svg.tag(x, y, arrow.number, color(arrow.leg))
 }
 
-fn thread(swatch: Swatch, pass: Pass) -> Html {
-  "<path d='M{swatch.x(pass.from)} {swatch.y(pass.from)}L{swatch.x(pass.to)} {swatch.y(pass.to)}'/>"
+fn thread(swatch: Swatch, from: Hole, to: Hole) -> Html {
+  "<path d='M{swatch.x(from)} {swatch.y(from)}L{swatch.x(to)} {swatch.y(to)}'/>"
 }
 
-fn arrowhead(swatch: Swatch, pass: Pass) -> Html {
-  degrees = F64(pass.to.y - pass.from.y).atan2(F64(pass.to.x - pass.from.x)).to_degrees()
-  place = "translate({swatch.x(pass.to)} {swatch.y(pass.to)})rotate({degrees.to_fixed(0)})"
+fn arrowhead(swatch: Swatch, arrow: Arrow) -> Html {
+  degrees = F64(arrow.tip.y - arrow.tail.y).atan2(F64(arrow.tip.x - arrow.tail.x)).to_degrees()
+  place = "translate({swatch.x(arrow.tip)} {swatch.y(arrow.tip)})rotate({degrees.to_fixed(0)})"
   "<path d='M-4 0l-10 4v-8z' stroke='none' transform='{place}'/>"
 }
 
-// Draws `steps`, over the stitches that already show on the front.
-fn panel(swatch: Swatch, journey: Journey, before: [Step], steps: [Step]) -> Html {
-  part = Set.of(journey.part)
-  sewn = before.filter(step => step.pass.side == :front).map(step => step.stitch())
-  var backs = List<Html>(), fronts = List<Html>()
-  for step in steps {
-    ink = color(step.leg)
-    line = thread(swatch, step.pass)
-    match step.pass.side {
-      :back => backs.push("<g class='back' stroke='{ink}'>{line}</g>\n")
-      :front => {
-        marks = [line, arrowhead(swatch, step.pass), label(swatch, step, part)]
-        fronts.push("<g class='front' stroke='{ink}' fill='{ink}'>{Html.join(marks)}</g>\n")
-      }
-    }
-  }
+fn front(swatch: Swatch, arrow: Arrow, part: Set<Stitch>) -> Html {
+  ink = color(arrow.leg)
+  line = thread(swatch, arrow.tail, arrow.tip)
+  marks = [line, arrowhead(swatch, arrow), label(swatch, arrow, part)]
+  "<g class='front' stroke='{ink}' fill='{ink}'>{Html.join(marks)}</g>\n"
+}
 
+fn back(swatch: Swatch, dash: Dash) -> Html {
+  "<g class='back' stroke='{color(dash.leg)}'>{thread(swatch, dash.from, dash.to)}</g>\n"
+}
+
+fn draw_panel(swatch: Swatch, journey: Journey, panel: Panel) -> Html {
+  part = Set.of(journey.part)
+  backs = panel.dashes.map(dash => back(swatch, dash))
+  fronts = panel.arrows.map(arrow => front(swatch, arrow, part))
   """
-    {swatch.fabric()}{swatch.rulers()}{swatch.lines(sewn, "#cbc6bb", 5)}
+    {swatch.fabric()}{swatch.rulers()}{swatch.lines(panel.sewn, "#cbc6bb", 5)}
     <g stroke-width="1.5" stroke-dasharray="2 5">
     {backs}</g>
     <g stroke-width="2.5">
@@ -110,10 +93,9 @@ fn key() -> Html {
 // `index` is the journey's position in the plan.
 pub fn draw(index: Int, journey: Journey) -> Text {
   swatch = Swatch.around(journey.part, scale_for(Set.of(journey.part)))
-  steps = steps_of(journey)
-  turn = steps.find_where(step => step.leg == :home) else panic("a journey comes home")
-  way_out = panel(swatch, journey, before: [], steps: steps[..turn])
-  way_home = panel(swatch, journey, before: steps[..turn], steps: steps[turn..])
+  panels = guide.of(journey)
+  way_out = draw_panel(swatch, journey, panels.way_out)
+  way_home = draw_panel(swatch, journey, panels.way_home)
 
   // The second panel goes beside the first, or below it if that makes a squarer page.
   top = 146

@@ -32,6 +32,11 @@ pub spec fn comes_home(passes: [Pass]) -> Bool {
     and passes[passes.size - 1].to == passes[0].from
 }
 
+// The first pass and every second one after it are on the front, and as many are on the back.
+pub spec fn comes_in_pairs(passes: [Pass]) -> Bool {
+  passes.size % 2 == 0 and every i, pass in passes { (pass.side == :front) == (i % 2 == 0) }
+}
+
 // No pass skips a hole or stays where it is.
 pub spec fn has_no_jump(passes: [Pass]) -> Bool {
   every pass in passes {
@@ -138,6 +143,7 @@ pub fn sew(part: [Stitch], route: [Move]) -> List<Pass> {
   claim terminates
   claim every s: Stitch, side: Side { layers(result, s, side) == Int(part.has(s)) }
   claim is_one_thread(result) and has_no_jump(result) and comes_home(result)
+  claim comes_in_pairs(result)
 
   start = (route.first() else panic("the route is empty")).from
   var needle = Needle { start, at: start, passes: [], gaps: [] }, unsewn = Set.of(part)

@@ -8,7 +8,7 @@ import ./route
 pub type Journey { pub readonly part: Part, pub readonly passes: List<Pass> }
   claim every s: Stitch, side: Side { needle.layers(@passes, s, side) == Int(@part.has(s)) }
   claim needle.is_one_thread(@passes) and needle.has_no_jump(@passes)
-  claim needle.comes_home(@passes)
+  claim needle.comes_home(@passes) and needle.comes_in_pairs(@passes)
 
 pub fn Journey.new(take part: Part) -> Journey {
   proved require parts.is_connected(part) and every s in part { s.is_in_range() }
