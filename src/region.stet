@@ -1,5 +1,5 @@
 // The squares of fabric to fill. A square is named by the hole at its top left.
-import ./chart { Mistake }
+import ./chart { Mistake, Row }
 import ./grid { Hole, Stitch }
 
 type Extent = Int where it >= 1
@@ -46,11 +46,34 @@ spec fn Region.spans(self, x: Int, y: Int, stitch: Stitch) -> Bool {
     and y <= stitch.first.y + stitch.slant.dy <= y + 1
 }
 
-// Reads a chart that has a # for each square to fill. Empty margins are cut off.
-pub fn parse(text: Str) -> Region {
+spec fn is_marked(rows: [Row], x: Int, y: Int) -> Bool {
+  rows.get(y) is some(row) and row.marks.get(x) == '#'
+}
+
+spec fn is_chart(rows: [Row]) -> Bool {
+  every row in rows {
+    every mark in row.marks { mark == '#' or mark == '.' or mark == ' ' }
+  }
+}
+
+// Returns the positions of the chart's # marks.
+fn marked_squares(rows: [Row]) -> List<Hole> {
+  claim succeeds == is_chart(rows)
+  claim if succeeds {
+    every square: Hole { result.has(square) == is_marked(rows, square.x, square.y) }
+  }
+
   var squares = List<Hole>()
-  for y, row in chart.rows(text) {
+  for y, row in rows {
+    invariant is_chart(rows[..y])
+    invariant every s: Hole { squares.has(s) == (s.y < y and is_marked(rows, s.x, s.y)) }
+
     for x, mark in row.marks {
+      invariant every m in row.marks[..x] { m == '#' or m == '.' or m == ' ' }
+      invariant every s: Hole {
+        squares.has(s) == ((s.y < y or (s.y == y and s.x < x)) and is_marked(rows, s.x, s.y))
+      }
+
       match mark {
         '#' => squares.push(Hole { x, y })
         '.' | ' ' => {}
@@ -59,22 +82,87 @@ pub fn parse(text: Str) -> Region {
     }
   }
 
-  first = squares.first() else fail Mistake.overall("the region has no # to fill")
-  var left = first.x, right = first.x, bottom = first.y
-  for square in squares {
-    left = min(left, square.x)
-    right = max(right, square.x)
-    bottom = square.y
+  squares
+}
+
+// Returns the top left and the bottom right of the smallest rectangle that holds the squares.
+fn corners(squares: [Hole]) -> (Hole, Hole) {
+  require squares.size > 0
+  claim every s in squares {
+    result.0.x <= s.x <= result.1.x and result.0.y <= s.y <= result.1.y
   }
 
-  width = right - left + 1
-  height = bottom - first.y + 1
-  var filled = List.filled(width * height, false)
+  claim squares.any(s => s.x == result.0.x) and squares.any(s => s.x == result.1.x)
+  claim squares.any(s => s.y == result.0.y) and squares.any(s => s.y == result.1.y)
+
+  var from = squares[0], to = squares[0]
   for square in squares {
-    filled[(square.y - first.y) * width + square.x - left] = true
+    from = Hole { x: min(from.x, square.x), y: min(from.y, square.y) }
+    to = Hole { x: max(to.x, square.x), y: max(to.y, square.y) }
   }
 
-  Region { width, height, filled }
+  (from, to)
+}
+
+fn Region.fill(edit self, square: Hole) {
+  require 0 <= square.x < @width and 0 <= square.y < @height
+  claim @width == old @width and @height == old @height
+  claim every x: Int, y: Int {
+    @is_filled(x, y) == ((old self).is_filled(x, y) or (x == square.x and y == square.y))
+  }
+
+  @filled[square.y * @width + square.x] = true
+}
+
+// The region's squares are just the chart's # marks, counted from this corner of the chart.
+spec fn Region.matches(self, rows: [Row], corner: Hole) -> Bool {
+  every x: Int, y: Int {
+    is_marked(rows, x, y) == @is_filled(x - corner.x, y - corner.y)
+  }
+}
+
+// There's a filled square along each of its four edges.
+spec fn Region.has_no_margin(self) -> Bool {
+  (any x in 0..@width { @is_filled(x, 0) })
+    and (any x in 0..@width { @is_filled(x, @height - 1) })
+    and (any y in 0..@height { @is_filled(0, y) })
+    and (any y in 0..@height { @is_filled(@width - 1, y) })
+}
+
+// Reads a chart that has a # for each square to fill. Empty margins are cut off.
+pub fn parse(text: Str) -> Region {
+  spec rows = chart.rows(text)
+  claim succeeds == (is_chart(rows) and any square: Hole { is_marked(rows, square.x, square.y) })
+  claim if succeeds {
+    any corner: Hole { result.matches(rows, corner) }
+  }
+
+  claim if succeeds { result.has_no_margin() }
+
+  squares = marked_squares(chart.rows(text))
+  if squares.is_empty() { fail Mistake.overall("the region has no # to fill") }
+  prove squares.has(squares[0])
+
+  (from, to) = corners(squares)
+  width = to.x - from.x + 1
+  height = to.y - from.y + 1
+  var region = Region { width, height, filled: List.filled(width * height, false) }
+  for done, square in squares {
+    invariant region.width == width and region.height == height
+    invariant every s: Hole {
+      squares[..done].has(s) == region.is_filled(s.x - from.x, s.y - from.y)
+    }
+
+    region.fill(Hole { x: square.x - from.x, y: square.y - from.y })
+  }
+
+  prove every s in squares { region.is_filled(s.x - from.x, s.y - from.y) }
+  prove every x: Int, y: Int {
+    squares.has(Hole { x, y }) == region.is_filled(x - from.x, y - from.y)
+  }
+
+  prove region.matches(rows, from)
+  region
 }
 
 pub type Outline = rectangle | oval | diamond | heart
