@@ -187,19 +187,39 @@ pub Shape is FromText {
   }
 }
 
+// Whether the center of the square at (x,y) is in the outline or on it. This is none for a heart,
+// which has no definition but `is_in_heart`.
+spec fn Shape.encloses(self, x: Int, y: Int) -> Bool? {
+  w: Int = @width
+  h: Int = @height
+  dx = 2 * x + 1 - w
+  dy = 2 * y + 1 - h
+  match @outline {
+    :rectangle => true
+    :oval => (dx * h) * (dx * h) + (dy * w) * (dy * w) <= (w * h) * (w * h)
+    :diamond => dx.abs() * h + dy.abs() * w <= w * h
+    :heart => none
+  }
+}
+
 // A square belongs to a shape if its center does.
 fn Shape.has(self, x: Int, y: Int) -> Bool {
+  claim if @encloses(x, y) is some(is_inside) { result == is_inside }
+
   // These are distances from the shape's center, in half squares.
   sideways = (2 * x + 1 - @width).abs()
   downward = 2 * y + 1 - @height
-  u = F64(sideways) / F64(@width)
-  v = F64(downward) / F64(@height)
+
+  // Stretching a shape into a square keeps its sums in whole numbers. Centers often lie just on a
+  // diamond's edge, where rounding would leave it ragged.
+  radius = i128(@width * @height)
+  across = i128(sideways * @height)
+  down = i128(downward.abs() * @width)
   match @outline {
     :rectangle => true
-    :oval => u * u + v * v <= 1.0
-    // Centers often lie just on a diamond's edge, where rounding would leave it ragged.
-    :diamond => sideways * @height + downward.abs() * @width <= @width * @height
-    :heart => is_in_heart(u, v)
+    :oval => across * across + down * down <= radius * radius
+    :diamond => across + down <= radius
+    :heart => is_in_heart(F64(sideways) / F64(@width), F64(downward) / F64(@height))
   }
 }
 
@@ -213,6 +233,20 @@ fn is_in_heart(u: F64, v: F64) -> Bool {
 }
 
 pub fn Shape.region(self) -> Region {
+  claim result.width == @width and result.height == @height
+  claim every y in 0..@height {
+    every x in 0..@width {
+      if @encloses(x, y) is some(is_inside) { result.is_filled(x, y) == is_inside }
+    }
+  }
+
+  // No shape is lopsided, not even a heart.
+  claim every y in 0..@height {
+    every x in 0..@width {
+      result.is_filled(x, y) == result.is_filled(@width - 1 - x, y)
+    }
+  }
+
   filled = List.filled_by(@width * @height, index => @has(index % @width, index / @width))
   Region { width: @width, height: @height, filled }
 }
