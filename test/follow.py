@@ -64,26 +64,133 @@ def connected_parts(pattern):
     return parts
 
 
-def read_arrows(path):
-    """Returns each arrow's tail and tip in numbered order, as holes read off the rulers."""
-    arrows = {}
-    for panel in ElementTree.parse(path).getroot().findall(SVG + "g[@transform]"):
-        ticks = panel.findall(f"{SVG}g/{SVG}text[@text-anchor]")
-        columns = {int(t.get("x")): int(t.text) for t in ticks if t.get("text-anchor") == "middle"}
-        rows = {int(t.get("y")) - 4: int(t.text) for t in ticks if t.get("text-anchor") == "end"}
-        for line, head, tag in panel.findall(f".//{SVG}g[@class='front']"):
-            ax, ay, bx, by = numbers(line.get("d"))
-            degrees = round(math.degrees(math.atan2(by - ay, bx - ax)))
-            assert numbers(head.get("transform")) == [bx, by, degrees], "an arrow points wrongly"
-            text = tag.find(SVG + "text")
-            x, y = int(text.get("x")), int(text.get("y")) - 4
-            assert math.isclose(
-                math.dist((ax, ay), (x, y)) + math.dist((x, y), (bx, by)),
-                math.dist((ax, ay), (bx, by)),
-            ), "a number is off its stitch"
-            assert int(text.text) not in arrows, "a number is used twice"
-            arrows[int(text.text)] = (columns[ax], rows[ay]), (columns[bx], rows[by])
-    return [arrows[number] for number in range(1, len(arrows) + 1)]
+class Fabric:
+    """The holes that are drawn in a group, named by its rulers, or from (0,0) if it has none."""
+
+    def __init__(self, group):
+        dots = group.find(SVG + "path[@stroke-dasharray]")
+        self.scale = numbers(dots.get("stroke-dasharray"))[1]
+        rows = numbers(dots.get("d"))
+        self.xs, self.ys = range(rows[0], rows[2], self.scale), rows[1::3]
+        assert self.ys == list(range(self.ys[0], self.ys[-1] + 1, self.scale))
+        ticks = group.findall(f"{SVG}g[@font-size]/{SVG}text")
+        above = [t for t in ticks if t.get("text-anchor") == "middle"]
+        beside = [t for t in ticks if t.get("text-anchor") == "end"]
+        (left,) = {int(t.text) - self.xs.index(int(t.get("x"))) for t in above} or {0}
+        (top,) = {int(t.text) - self.ys.index(int(t.get("y")) - 4) for t in beside} or {0}
+        self.columns = {x: left + i for i, x in enumerate(self.xs)}
+        self.rows = {y: top + i for i, y in enumerate(self.ys)}
+
+    def hole(self, x, y):
+        return self.columns[int(x)], self.rows[int(y)]
+
+    def lines(self, path):
+        assert re.fullmatch(r"(M\d+ \d+L\d+ \d+)*", path.get("d"))
+        drawn = numbers(path.get("d"))
+        holes = list(map(self.hole, drawn[::2], drawn[1::2]))
+        return list(zip(holes[::2], holes[1::2]))
+
+    def stitches(self, path):
+        return Counter(stitch(*line) for line in self.lines(path))
+
+
+def box(rect, dx=0, dy=0):
+    x, y = int(rect.get("x", 0)) + dx, int(rect.get("y", 0)) + dy
+    return x, y, x + int(rect.get("width")), y + int(rect.get("height"))
+
+
+def overlap(a, b):
+    return a[0] < b[2] and b[0] < a[2] and a[1] < b[3] and b[1] < a[3]
+
+
+def check_layout(page, groups):
+    """Each group's cloth is all on the page, and none lies on another."""
+    _, _, width, height = numbers(page.get("viewBox"))
+    cloths = [box(g.find(SVG + "rect[@rx]"), *numbers(g.get("transform", "0 0"))) for g in groups]
+    for i, cloth in enumerate(cloths):
+        assert min(cloth) >= 0 and cloth[2] <= width and cloth[3] <= height, "the page is too small"
+        assert not any(overlap(cloth, other) for other in cloths[:i]), "the panels overlap"
+
+
+def read_tag(tag):
+    """Returns a tag's number, and the point that it marks."""
+    text = tag.find(SVG + "text")
+    return int(text.text), (int(text.get("x")), int(text.get("y")) - 4)
+
+
+def read_key(page):
+    """Returns what each color stands for."""
+    key = page.find(SVG + "g[@font-size]")
+    return {mark.get("stroke"): words.text for mark, words in zip(key[::2], key[1::2])}
+
+
+def read_panel(panel, key):
+    """Returns the arrows by their numbers, the dashes, what's already sewn, and the ring's hole."""
+    fabric, arrows = Fabric(panel), {}
+    for arrow in panel.findall(f".//{SVG}g[@class='front']"):
+        line, head, tag = arrow
+        ax, ay, bx, by = numbers(line.get("d"))
+        degrees = round(math.degrees(math.atan2(by - ay, bx - ax)))
+        assert numbers(head.get("transform")) == [bx, by, degrees], "an arrow points wrongly"
+        number, at = read_tag(tag)
+        assert math.isclose(
+            math.dist((ax, ay), at) + math.dist(at, (bx, by)), math.dist((ax, ay), (bx, by))
+        ), "a number is off its stitch"
+        assert at not in [(ax, ay), (bx, by)], "a number is on a hole"
+        assert number not in arrows, "a number is used twice"
+        arrows[number] = *fabric.lines(line)[0], key[arrow.get("stroke")]
+
+    dashed = panel.findall(f"{SVG}g[@stroke-dasharray]/{SVG}g")
+    assert dashed == panel.findall(f".//{SVG}g[@class='back']"), "only the back is dashed"
+    dashes = [(*fabric.lines(dash[0])[0], key[dash.get("stroke")]) for dash in dashed]
+    (sewn,) = panel.findall(SVG + "path[@class='stitches']")
+    assert key[sewn.get("stroke")] == "already sewn"
+    (ring,) = panel.findall(SVG + "circle")
+    return arrows, dashes, fabric.stitches(sewn), fabric.hole(ring.get("cx"), ring.get("cy"))
+
+
+def check_legs(way_out, way_home):
+    """Side branches are finished on the way out, and the way home retraces the main line."""
+    main, branch = [], []
+    for a, b, leg in way_out:
+        if leg == "main line":
+            assert not branch, "the main line goes on before a side branch is finished"
+            main.append((b, a, "filling the gaps"))
+        else:
+            assert leg == "side branch, there and back"
+            if branch and branch[-1] == (b, a):
+                branch.pop()
+            else:
+                branch.append((a, b))
+    assert not branch and way_home == main[::-1]
+
+
+def sew(path, title):
+    """Follows a diagram's numbers. Returns the stitches that they sew, and the hole they start at."""
+    page = ElementTree.parse(path).getroot()
+    panels, key = page.findall(SVG + "g[@transform]"), read_key(page)
+    assert page.findtext(SVG + "title") == page.findtext(SVG + "text") == title
+    assert [panel.findtext(SVG + "text") for panel in panels] == ["The way out", "The way home"]
+    check_layout(page, panels)
+
+    arrows, dashes, rings, shown = [], [], set(), []
+    for panel in panels:
+        numbered, dashed, sewn, ring = read_panel(panel, key)
+        assert sewn == Counter(stitch(a, b) for a, b, _ in arrows), "this isn't what's already sewn"
+        arrows += [numbered[len(arrows) + 1 + i] for i in range(len(numbered))]
+        dashes += dashed
+        rings.add(ring)
+        shown.append(len(numbered) + len(dashed))
+
+    crossings = [(a[1], b[0]) for a, b in zip(arrows, arrows[1:] + arrows[:1])]
+    front = Counter(stitch(tail, tip) for tail, tip, _ in arrows)
+    back = Counter(stitch(*crossing) for crossing in crossings)
+    assert front == back and set(front.values()) == {1}, "the sides differ"
+    assert [(a, b) for a, b, _ in dashes] == crossings, "the dashes aren't the thread on the back"
+    assert rings == {arrows[0][0]}, "the ring isn't at the start"
+    passes = [one for pair in zip(arrows, dashes) for one in pair]
+    check_legs(passes[: shown[0]], passes[shown[0] :])
+    return frozenset(front), arrows[0][0]
 
 
 def read_pattern(path):
@@ -106,13 +213,9 @@ def check(motif, squares, least):
     sewn = []
     journeys = [line for line in lines if line.startswith("Journey")]
     for number, line in enumerate(journeys, 1):
-        arrows = read_arrows(f"out/journey-{number:03}.svg")
-        front = Counter(stitch(tail, tip) for tail, tip in arrows)
-        back = Counter(stitch(a[1], b[0]) for a, b in zip(arrows, arrows[1:] + arrows[:1]))
-        assert front == back and set(front.values()) == {1}, f"{line}: the sides differ"
-        x, y = arrows[0][0]
-        assert re.fullmatch(rf"Journey {number}: {len(front):,} stitch(es)?, from hole \({x},{y}\)", line)
-        sewn.append(frozenset(front))
+        part, (x, y) = sew(f"out/journey-{number:03}.svg", line)
+        assert re.fullmatch(rf"Journey {number}: {len(part):,} stitch(es)?, from hole \({x},{y}\)", line)
+        sewn.append(part)
     assert Counter(sewn) == Counter(kept), "the journeys aren't the large parts"
     assert read_pattern("out/pattern.svg") == Counter(s for part in kept for s in part)
     assert len(os.listdir("out")) == len(kept) + 2
