@@ -193,41 +193,98 @@ def sew(path, title):
     return frozenset(front), arrows[0][0]
 
 
-def read_pattern(path):
-    drawn = numbers(ElementTree.parse(path).find(f"{SVG}path[@class='stitches']").get("d"))
-    holes = [((x - 44) / 16, (y - 44) / 16) for x, y in zip(drawn[::2], drawn[1::2])]
-    return Counter(map(stitch, holes[::2], holes[1::2]))
+def read_shading(group):
+    """Returns the squares that are shaded."""
+    fabric, path = Fabric(group), group.find(SVG + "path[@fill-opacity]").get("d")
+    run = rf"M(\d+) (\d+)v{fabric.scale}H(\d+)v-{fabric.scale}z"
+    assert re.fullmatch(f"({run})*", path)
+    ends = [(fabric.hole(x, y), fabric.hole(end, y)) for x, y, end in re.findall(run, path)]
+    return {(x, y) for (left, y), (right, _) in ends for x in range(left, right)}
 
 
-def check(motif, squares, least):
+def check_pattern(squares, kept):
+    page = ElementTree.parse("out/pattern.svg").getroot()
+    check_layout(page, [page])
+    assert read_shading(page) == squares
+    (path,) = page.findall(f".//{SVG}path[@class='stitches']")
+    assert Fabric(page).stitches(path) == Counter(s for part in kept for s in part)
+
+
+def check_map(title, squares, journeys, dropped):
+    """`journeys` has the stitches and the first hole of each diagram, in order."""
+    page = ElementTree.parse("out/map.svg").getroot()
+    (group,) = page.findall(SVG + "g[@transform]")
+    fabric = Fabric(group)
+    assert page.findtext(SVG + "title") == page.findtext(SVG + "text") == title
+    check_layout(page, [group])
+    assert read_shading(group) == squares
+    (dotted,) = group.findall(f"{SVG}g[@stroke-dasharray]/{SVG}path")
+    assert fabric.stitches(dotted) == Counter(s for part in dropped for s in part)
+
+    paths = group.findall(SVG + "path[@class='stitches']")
+    tags = group.findall(SVG + "g[@stroke='none']")
+    assert len(paths) == len(tags) == len(journeys)
+    assert list(group)[len(group) - len(tags) :] == tags, "something is drawn over the numbers"
+    for index, ((part, start), path, tag) in enumerate(zip(journeys, paths, tags)):
+        number, at = read_tag(tag)
+        assert number == index + 1 and fabric.hole(*at) == start, "a number isn't at its start"
+        assert fabric.stitches(path) == Counter(part), "the map and a diagram differ"
+        assert tag[0].get("fill") == path.get("stroke") != dotted.get("stroke")
+    colors = [path.get("stroke") for path in paths]
+    assert all(a != b for a, b in zip(colors, colors[1:]))
+
+
+def counted(count, one, many):
+    return f"{count:,} {one if count == 1 else many}"
+
+
+def stitches(count):
+    return counted(count, "stitch", "stitches")
+
+
+def run(motif, *options):
+    Path("motif").write_text("\n".join(motif))
+    command = [os.environ["PROGRAM"], "motif", *options, "-o", "out"]
+    return subprocess.check_output(command, text=True).splitlines()
+
+
+def check_output(lines, pattern, squares, least):
+    parts = sorted(connected_parts(pattern), key=lambda p: min((y, x) for s in p for x, y in s))
+    kept = [part for part in parts if len(part) >= least]
+    dropped = [part for part in parts if len(part) < least]
+    assert len(lines) == 1 + len(parts)
+    assert lines[0] == "{} in {}, {} dropped".format(
+        stitches(sum(map(len, kept))),
+        counted(len(kept), "journey", "journeys"),
+        counted(len(dropped), "part", "parts"),
+    )
+
+    journeys = []
+    names = [f"journey-{index + 1:03}.svg" for index in range(len(kept))]
+    assert set(os.listdir("out")) == {"map.svg", "pattern.svg", *names}
+    for number, (name, part, line) in enumerate(zip(names, kept, lines[1:]), 1):
+        sewn, (x, y) = sew(f"out/{name}", line)
+        assert sewn == part, f"{line}: this isn't the next large part"
+        assert line == f"Journey {number}: {stitches(len(part))}, from hole ({x},{y})"
+        journeys.append((sewn, (x, y)))
+
+    for part, line in zip(dropped, lines[1 + len(kept) :]):
+        ax, ay, bx, by = map(int, re.findall(r"\d+", line)[-4:])
+        assert stitch((ax, ay), (bx, by)) in part, f"{line}: this isn't the next small part"
+        assert line == f"Dropped: {stitches(len(part))} at ({ax},{ay})-({bx},{by})"
+
+    check_pattern(squares, kept)
+    check_map(lines[0], squares, journeys, dropped)
+
+
+def check_chart(motif, squares, least):
     left, top = min(x for x, _ in squares), min(y for _, y in squares)
     right, bottom = max(x for x, _ in squares), max(y for _, y in squares)
     region = ["".join(".#"[(x, y) in squares] for x in range(right + 1)) for y in range(bottom + 1)]
-    Path("motif").write_text("\n".join(motif))
     Path("region").write_text("\n".join(region))
-    command = [os.environ["PROGRAM"], "motif", "-r", "region", "-m", str(least), "-o", "out"]
-    lines = subprocess.check_output(command, text=True).splitlines()
-    parts = connected_parts(expected_pattern(motif, {(x - left, y - top) for x, y in squares}))
-    kept = [part for part in parts if len(part) >= least]
-
-    sewn = []
-    journeys = [line for line in lines if line.startswith("Journey")]
-    for number, line in enumerate(journeys, 1):
-        part, (x, y) = sew(f"out/journey-{number:03}.svg", line)
-        assert re.fullmatch(rf"Journey {number}: {len(part):,} stitch(es)?, from hole \({x},{y}\)", line)
-        sewn.append(part)
-    assert Counter(sewn) == Counter(kept), "the journeys aren't the large parts"
-    assert read_pattern("out/pattern.svg") == Counter(s for part in kept for s in part)
-    assert len(os.listdir("out")) == len(kept) + 2
-    ElementTree.parse("out/map.svg")
-
-    listed = []
-    part_of = {s: part for part in parts for s in part}
-    for line in lines[1 + len(journeys):]:
-        size, ax, ay, bx, by = map(int, re.findall(r"\d+", line))
-        listed.append(part_of[stitch((ax, ay), (bx, by))])
-        assert line.startswith("Dropped: ") and size == len(listed[-1])
-    assert Counter(listed) == Counter(part for part in parts if len(part) < least)
+    lines = run(motif, "-r", "region", "-m", str(least))
+    trimmed = {(x - left, y - top) for x, y in squares}
+    check_output(lines, expected_pattern(motif, trimmed), trimmed, least)
 
 
 def random_motif(rng):
@@ -247,7 +304,7 @@ for case in range(150):
     width, height, density = rng.randint(1, 14), rng.randint(1, 14), rng.uniform(0.3, 1.2)
     squares = {(x, y) for x in range(width) for y in range(height) if rng.random() < density}
     print("case", case, flush=True)
-    check(random_motif(rng), squares or {(0, 0)}, rng.randint(0, 6))
+    check_chart(random_motif(rng), squares or {(0, 0)}, rng.randint(0, 6))
 
 # This is one part, with every stitch that there is room for.
-check([".-.", "|X", ". ."], {(x, y) for x in range(100) for y in range(100)}, 1)
+check_chart([".-.", "|X", ". ."], {(x, y) for x in range(100) for y in range(100)}, 1)
