@@ -11,6 +11,7 @@ import re
 import subprocess
 import xml.etree.ElementTree as ElementTree
 from collections import Counter
+from fractions import Fraction
 from pathlib import Path
 
 SVG = "{http://www.w3.org/2000/svg}"
@@ -24,10 +25,9 @@ def numbers(text):
     return [int(number) for number in re.findall(r"-?\d+", text)]
 
 
-def expected_pattern(motif, squares):
+def expected_pattern(motif, squares, across, down):
     """Stamps the motif all over the fabric, and keeps what fits in one of the squares."""
     width, height = len(motif[0]) // 2, len(motif) // 2
-    across, down = max(x for x, _ in squares) + 1, max(y for _, y in squares) + 1
     ways = {"-": [(1, 0)], "|": [(0, 1)], "\\": [(1, 1)], "/": [(1, -1)], "X": [(1, 1), (1, -1)]}
     repeat = [
         ((x - dx) // 2, (y - dy) // 2, (x + dx) // 2, (y + dy) // 2)
@@ -46,6 +46,16 @@ def expected_pattern(motif, squares):
         return {(x, y), (x - 1, y), (x, y - 1), (x - 1, y - 1)}
 
     return {s for s in stamped if squares & set.intersection(*(around(*hole) for hole in s))}
+
+
+def is_in_shape(outline, u, v):
+    """`u` and `v` run from -1 to 1. Returns None for a point that's too close to a heart's edge."""
+    if outline == "heart":
+        # Each half is swept out by its lobe, as that shrinks and slides down to the tip.
+        sizes = (step / 500 for step in range(501))
+        gap = min(math.dist((abs(u), v), (0.48 * t, 1 - 1.48 * t)) - 0.52 * t for t in sizes)
+        return None if abs(gap) < 0.002 else gap < 0
+    return {"rectangle": True, "oval": u * u + v * v <= 1, "diamond": abs(u) + abs(v) <= 1}[outline]
 
 
 def connected_parts(pattern):
@@ -284,7 +294,21 @@ def check_chart(motif, squares, least):
     Path("region").write_text("\n".join(region))
     lines = run(motif, "-r", "region", "-m", str(least))
     trimmed = {(x - left, y - top) for x, y in squares}
-    check_output(lines, expected_pattern(motif, trimmed), trimmed, least)
+    pattern = expected_pattern(motif, trimmed, right - left + 1, bottom - top + 1)
+    check_output(lines, pattern, trimmed, least)
+
+
+def check_shape(motif, outline, width, height, least):
+    """Leaves out --min-stitches if `least` is None."""
+    options = [] if least is None else ["--min-stitches", str(least)]
+    lines = run(motif, "--shape", f"{outline}:{width}x{height}", *options)
+    squares = read_shading(ElementTree.parse("out/pattern.svg").getroot())
+    everywhere = {(x, y) for x in range(width) for y in range(height)}
+    assert squares and squares <= everywhere
+    for x, y in everywhere:
+        center = Fraction(2 * x + 1, width) - 1, Fraction(2 * y + 1, height) - 1
+        assert is_in_shape(outline, *center) in [None, (x, y) in squares], f"square {x},{y} is wrong"
+    check_output(lines, expected_pattern(motif, squares, width, height), squares, least or 0)
 
 
 def random_motif(rng):
@@ -305,6 +329,13 @@ for case in range(150):
     squares = {(x, y) for x in range(width) for y in range(height) if rng.random() < density}
     print("case", case, flush=True)
     check_chart(random_motif(rng), squares or {(0, 0)}, rng.randint(0, 6))
+
+for outline in ["rectangle", "oval", "diamond", "heart"]:
+    sizes = [(1, 1), (2, 2), (1, 9), (12, 1), (12, 2), (15, 5), (48, 42)]
+    sizes += [(rng.randint(1, 20), rng.randint(1, 20)) for _ in range(8)]
+    for width, height in sizes:
+        print(outline, width, height, flush=True)
+        check_shape(random_motif(rng), outline, width, height, rng.choice([None, None, 2, 5]))
 
 # This is one part, with every stitch that there is room for.
 check_chart([".-.", "|X", ". ."], {(x, y) for x in range(100) for y in range(100)}, 1)
