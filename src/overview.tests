@@ -1,4 +1,4 @@
-import ./samples { drawn }
+import ./samples { drawn, repeated }
 
 test "each run of squares is shaded" {
   area = region.parse("##.#\n.#")
@@ -16,4 +16,12 @@ test "a dropped part is on the map, but not in the pattern" {
   picture = map(area, planned)
   expect picture.contains("stroke-dasharray='1 5'><path class='stitches' d='M44 44L70 44'")
   expect picture.contains("<text x='96' y='48' font-size='10' text-anchor='middle' fill='white'>1<")
+}
+
+test "the map's squares grow, so that a number of four digits doesn't hide its neighbor" {
+  posts = repeated(". .\n|\n. .\n\n. .", 999, 2)
+  area = region.Shape { outline: :rectangle, width: 999, height: 2 }.region()
+  picture = map(area, plan.make(posts, 1))
+  expect picture.contains("<rect x='31967' y='37' width='26'")  // This is number 999.
+  expect picture.contains("<rect x='31996' y='37' width='32'")
 }

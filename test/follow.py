@@ -122,6 +122,17 @@ def check_layout(page, groups):
         assert not any(overlap(cloth, other) for other in cloths[:i]), "the panels overlap"
 
 
+def check_tags_apart(group):
+    """No number's tag lies on another's."""
+    nearby = {}
+    for rect in group.findall(f".//{SVG}g[@stroke='none']/{SVG}rect"):
+        plate = box(rect)
+        for cell in {(x // 64, y // 64) for x in plate[::2] for y in plate[1::2]}:
+            others = nearby.setdefault(cell, [])
+            assert not any(overlap(plate, other) for other in others), "one number hides another"
+            others.append(plate)
+
+
 def read_tag(tag):
     """Returns a tag's number, and the point that it marks."""
     text = tag.find(SVG + "text")
@@ -137,6 +148,7 @@ def read_key(page):
 def read_panel(panel, key):
     """Returns the arrows by their numbers, the dashes, what's already sewn, and the ring's hole."""
     fabric, arrows = Fabric(panel), {}
+    check_tags_apart(panel)
     for arrow in panel.findall(f".//{SVG}g[@class='front']"):
         line, head, tag = arrow
         ax, ay, bx, by = numbers(line.get("d"))
@@ -227,6 +239,7 @@ def check_map(title, squares, journeys, dropped):
     fabric = Fabric(group)
     assert page.findtext(SVG + "title") == page.findtext(SVG + "text") == title
     check_layout(page, [group])
+    check_tags_apart(group)
     assert read_shading(group) == squares
     (dotted,) = group.findall(f"{SVG}g[@stroke-dasharray]/{SVG}path")
     assert fabric.stitches(dotted) == Counter(s for part in dropped for s in part)
@@ -336,6 +349,9 @@ for outline in ["rectangle", "oval", "diamond", "heart"]:
     for width, height in sizes:
         print(outline, width, height, flush=True)
         check_shape(random_motif(rng), outline, width, height, rng.choice([None, None, 2, 5]))
+
+# Over a thousand journeys start side by side. The next run has to clear all their diagrams.
+check_shape([". .", "|", ". .", "", ". ."], "rectangle", 40, 50, None)
 
 # This is one part, with every stitch that there is room for.
 check_chart([".-.", "|X", ". ."], {(x, y) for x in range(100) for y in range(100)}, 1)
