@@ -121,3 +121,44 @@ test "a chart is never replaced by a picture" with scenarios {
 test "two runs at once don't mix their pictures" with scenarios {
   with_tool(() => check_concurrent("slope -r corner -o out", "slope -s oval:1x1 -o out"))
 }
+
+fn pictures_in(folder: Str) -> List<Text?> {
+  ["pattern", "map", "journey-001", "journey-002"].map(name => read_file("{folder}/{name}.svg"))
+}
+
+// Each picture is either missing or just as it is in the whole set.
+fn are_from(found: [Text?], whole: [Text?]) -> Bool {
+  every i, picture in found { picture is none or picture == whole[i] }
+}
+
+test "a run that's cut short never mixes two plans, and is mended by another" with scenarios {
+  with_tool(() => {
+    command = "slope -s oval:1x1 -o"
+    expect run_command("{command} fresh").exit_code == 0
+    expect run_command("slope -r corner -o out").exit_code == 0
+    write_file("out/notes.txt", "mine")
+    earlier = pictures_in("out")
+    wanted = pictures_in("fresh")
+
+    // New pictures aren't synced, so a power cut may undo even the second run. See the next test.
+    outcome = simulate(except: [:power_loss], () => run_command("{command} out"))
+    found = pictures_in("out")
+    expect are_from(found, earlier) or are_from(found, wanted)
+    expect outcome.exit_code != 0 or found == wanted
+
+    expect run_command("{command} out").exit_code == 0
+    expect pictures_in("out") == wanted and saved("out/notes.txt") == "mine"
+  })
+}
+
+test "a power cut never leaves an earlier plan's picture beside a new one" with scenarios {
+  with_tool(() => {
+    for name in ["pattern", "map", "journey-001", "journey-002"] {
+      write_file("out/{name}.svg", "earlier")
+    }
+
+    _ = simulate(() => run_command("slope -s oval:1x1 -o out"))
+    found = pictures_in("out").filter_map(picture => picture)
+    expect found.all(picture => picture == "earlier") or not found.has("earlier")
+  })
+}

@@ -29,12 +29,13 @@ pub fn would_replace(folder: Path, file: Path) -> Bool {
 }
 
 // Replaces the folder's pictures. The old ones all go first, since a diagram that's left over from
-// another plan would be sewn as if it were part of this one. Nothing is synced, because another run
-// can make it all again.
+// another plan would be sewn as if it were part of this one. Their removal is synced, or a power
+// cut could bring one back. The new ones aren't, because another run can make them again.
 pub fn save(folder: Path, region: Region, plan: Plan) {
   io.make_folders(folder, durable: false)
   _lock = io.lock("{folder}/")
   for name in pictures_in(folder) { io.remove("{folder}/{name}", durable: false) }
+  io.sync(folder)
 
   for index, journey in plan.journeys {
     io.save("{folder}/{journey_name(index + 1)}", diagram.draw(index, journey), durable: false)
