@@ -124,7 +124,6 @@ fn read_row(row: Row, index: Int, columns: Int) -> List<Stitch> {
 
   var stitches = List<Stitch>()
   for column in 0..columns {
-    invariant every done in 0..column { belongs_at(mark_at(row, done), index, done) }
     invariant every s: Stitch {
       stitches.has(s)
         == (line_of(s) == index
@@ -167,15 +166,12 @@ pub fn parse(text: Str) -> Motif {
   columns = top.marks.size / 2 * 2 + 1
   var drawn = List<Stitch>()
   for index, row in rows {
-    invariant every i in 0..index { is_well_drawn(rows[i], i, columns) }
     invariant every s: Stitch { drawn.has(s) == (line_of(s) < index and is_drawn(rows, s)) }
 
     drawn += read_row(row, index, columns)
   }
 
-  prove is_well_drawn(top, 0, columns)
   prove belongs_at(mark_at(top, columns - 1), 0, columns - 1)
-  prove top.marks.size == columns
 
   if rows.size % 2 == 0 {
     fail Mistake.overall("the motif has to end with a line of holes")
@@ -190,7 +186,6 @@ pub fn parse(text: Str) -> Motif {
   prove drawn.has(drawn[0])
   var motif = Motif { width: columns / 2, height: rows.size / 2, stitches: Set() }
   for done, stitch in drawn {
-    invariant motif.width == columns / 2 and motif.height == rows.size / 2
     invariant every s: Stitch {
       motif.shows(s.first.x, s.first.y, s.slant)
         == any d in drawn[..done] { motif.are_in_step(d, s) }

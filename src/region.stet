@@ -65,11 +65,7 @@ fn marked_squares(rows: [Row]) -> List<Hole> {
 
   var squares = List<Hole>()
   for y, row in rows {
-    invariant is_chart(rows[..y])
-    invariant every s: Hole { squares.has(s) == (s.y < y and is_marked(rows, s.x, s.y)) }
-
     for x, mark in row.marks {
-      invariant every m in row.marks[..x] { m == '#' or m == '.' or m == ' ' }
       invariant every s: Hole {
         squares.has(s) == ((s.y < y or (s.y == y and s.x < x)) and is_marked(rows, s.x, s.y))
       }
@@ -141,18 +137,12 @@ pub fn parse(text: Str) -> Region {
 
   squares = marked_squares(chart.rows(text))
   if squares.is_empty() { fail Mistake.overall("the region has no # to fill") }
-  prove squares.has(squares[0])
 
   (from, to) = corners(squares)
   width = to.x - from.x + 1
   height = to.y - from.y + 1
   var region = Region { width, height, filled: List.filled(width * height, false) }
-  for done, square in squares {
-    invariant region.width == width and region.height == height
-    invariant every s: Hole {
-      squares[..done].has(s) == region.is_filled(s.x - from.x, s.y - from.y)
-    }
-
+  for square in squares {
     region.fill(Hole { x: square.x - from.x, y: square.y - from.y })
   }
 

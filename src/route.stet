@@ -143,7 +143,6 @@ fn spread(stops: [Stop], root: Int) -> List<Link> {
     next = children(stops, link)
     links += next
     done += 1
-    prove [link] + links[done..] == before + next
     proof walk_goes_on(stops, root, seen, before, link, next, links[done..])
     spec seen = seen.with_item_at(link.stop, true)
   }

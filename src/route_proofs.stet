@@ -99,7 +99,6 @@ proof fn any_root_has_the_same_links(stops: [Stop], root: Int, stitch: Stitch) {
   if root > 0 {
     above = origin(stops, root)
     any_root_has_the_same_links(stops, above, stitch)
-    hangs_from_any_stop(stops, above)
     later_stops_keep_their_origins(stops, above, root)
     all = range_list(0, stops.size)
     count_differs_at(
@@ -165,25 +164,6 @@ proof fn walk_goes_on(
   }
 
   claim is_walk(stops, root, seen.with_item_at(link.stop, true), after)
-
-  prove every l: Link {
-    next.count_of(l) == Int(
-      0 <= l.stop < stops.size
-        and l.stop != root
-        and l.parent == link.stop
-        and parent_of(stops, root, l.stop) == link.stop
-    )
-  }
-}
-
-// Marks that agree across every link agree everywhere.
-proof fn same_as_first(stops: [Stop], seen: [Bool], stop: Int) {
-  require is_tree(stops) and seen.size == stops.size and 0 <= stop < stops.size
-  require every i in 0..stops.size { seen[i] == seen[origin(stops, i)] }
-  claim seen[stop] == seen[0]
-  decreases stop
-
-  if stop > 0 { same_as_first(stops, seen, origin(stops, stop)) }
 }
 
 // When nothing is left waiting, the walk has seen the whole tree.
@@ -196,13 +176,8 @@ proof fn walk_sees_all(stops: [Stop], root: Int, seen: [Bool]) {
     not is_due(stops, root, seen, Link { stop, parent: parent_of(stops, root, stop) })
   }
 
-  prove every stop in 0..stops.size { seen[stop] == seen[parent_of(stops, root, stop)] }
   prove every stop in 0..stops.size { seen[stop] == seen[origin(stops, stop)] }
-  prove every stop in 0..stops.size { seen[stop] == seen[0] } by {
-    same_as_first(stops, seen, stop)
-  }
-
-  prove seen[root]
+  prove every stop in 0..stops.size { seen[stop] == seen[0] }
 }
 
 // How many of the links that lead to the stops that are marked as seen lie along the stitch.
@@ -243,7 +218,4 @@ proof fn one_more_move(moves: [Move], move: Move, trail: [Hole], fork: Int) {
   claim needle.can_follow(moves + [move])
   claim after.size > fork + 1 and after[after.size - 1] == move.to
   claim every i in 0..=fork { after[i] == trail[i] }
-
-  prove (moves + [move])[..moves.size] == moves
-  prove every i in 1..moves.size { (moves + [move])[..i] == moves[..i] }
 }
