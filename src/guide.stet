@@ -35,6 +35,8 @@ pub fn of(journey: Journey) -> Guide {
   spec arrows = result.way_out.arrows + result.way_home.arrows
   spec dashes = result.way_out.dashes + result.way_home.dashes
 
+  claim never panics
+
   // The numbers run from 1 through both panels, and begin at the journey's start.
   claim every i, arrow in arrows { arrow.number == i + 1 }
   claim arrows.size > 0 and arrows[0].tail == journey.start()

@@ -37,6 +37,11 @@ pub spec fn comes_in_pairs(passes: [Pass]) -> Bool {
   passes.size % 2 == 0 and every i, pass in passes { (pass.side == :front) == (i % 2 == 0) }
 }
 
+// The first pass begins a stitch, and the last one finishes one.
+pub spec fn goes_out_and_back(passes: [Pass]) -> Bool {
+  passes.size > 0 and not passes[0].fills_gap and passes[passes.size - 1].fills_gap
+}
+
 // No pass skips a hole or stays where it is.
 pub spec fn has_no_jump(passes: [Pass]) -> Bool {
   every pass in passes {
@@ -80,7 +85,9 @@ type Needle { start: Hole, at: Hole, passes: List<Pass>, gaps: List<Pass> }
   }
   claim @at == if @gaps.size == 0 { @start } else { @gaps[@gaps.size - 1].from }
   claim @at == if @passes.size == 0 { @start } else { @passes[@passes.size - 1].to }
-  claim @passes.size == 0 or @passes[0].from == @start
+  claim @passes.size == 0 or (@passes[0].from == @start and not @passes[0].fills_gap)
+  claim @gaps.size <= @passes.size and every gap in @gaps { gap.fills_gap }
+  claim @passes.size == 0 or @gaps.size > 0 or @passes[@passes.size - 1].fills_gap
 
 spec fn Needle.sewn_or_owed(self, stitch: Stitch, side: Side) -> Int {
   layers(@passes, stitch, side) + layers(@gaps, stitch, side)
@@ -143,7 +150,7 @@ pub fn sew(part: [Stitch], route: [Move]) -> List<Pass> {
   claim terminates
   claim every s: Stitch, side: Side { layers(result, s, side) == Int(part.has(s)) }
   claim is_one_thread(result) and has_no_jump(result) and comes_home(result)
-  claim comes_in_pairs(result)
+  claim comes_in_pairs(result) and goes_out_and_back(result)
 
   start = (route.first() else panic("the route is empty")).from
   var needle = Needle { start, at: start, passes: [], gaps: [] }, unsewn = Set.of(part)

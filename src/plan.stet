@@ -9,6 +9,7 @@ pub type Journey { pub readonly part: Part, pub readonly passes: List<Pass> }
   claim every s: Stitch, side: Side { needle.layers(@passes, s, side) == Int(@part.has(s)) }
   claim needle.is_one_thread(@passes) and needle.has_no_jump(@passes)
   claim needle.comes_home(@passes) and needle.comes_in_pairs(@passes)
+  claim needle.goes_out_and_back(@passes)
 
 pub fn Journey.new(take part: Part) -> Journey {
   proved require parts.is_connected(part) and every s in part { s.is_in_range() }
@@ -28,6 +29,9 @@ pub type Leg = out | branch | home
 
 // Returns the leg that each pass belongs to.
 pub fn Journey.legs(self) -> List<Leg> {
+  claim result.size == @passes.size and result[result.size - 1] == :home
+  claim never panics
+
   last_outward = @passes.find_last_where(pass => not pass.fills_gap)
     else panic("a journey goes out before it comes home")
 
