@@ -163,6 +163,7 @@ pub fn sew(part: [Stitch], route: [Move]) -> List<Pass> {
       times_begun(route[..done], s) + Int(unsewn.has(s)) == Int(part.has(s))
     }
 
+    // The needle backs up to the last place where its trail has this move's hole.
     spec fork = trail.find_last_where(hole => hole == move.from) else 0
     prove trail.has(move.from)
     while needle.at != move.from {

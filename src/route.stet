@@ -58,6 +58,8 @@ fn unfold(part: [Stitch]) -> List<Stop> {
 
   var unused = Set.of(part), trail: List<Int> = [0]
   var stops: List<Stop> = [Stop { hole: part[0].first, neighbors: [] }]
+
+  // A hole that has been reached stays on the trail for as long as it has an unused stitch.
   spec var reached = SpecSet<Hole>().with_key(part[0].first)
   while trail.last() is some(here) {
     invariant is_tree(stops)
@@ -95,6 +97,7 @@ fn unfold(part: [Stitch]) -> List<Stop> {
     spec reached = reached.with_key(hole).with_key(next)
   }
 
+  // The trail is empty, so no unused stitch meets a used one. In a connected part, none is left.
   prove every s in unused { not reached.has(s.first) and not reached.has(s.last()) }
   proof parts.spreads_to_all(part, s => not unused.has(s))
   stops
@@ -209,6 +212,9 @@ pub fn choose(part: [Stitch]) -> List<Move> {
   start = best_start(stops)
   reach = reaches(stops, start)
   var moves = List<Move>(), waiting: List<Link> = [Link { stop: start, parent: start }]
+
+  // The proof marks each stop that's been seen, and follows the trail that the needle will leave.
+  // `forks` says where on that trail each waiting link will branch off.
   proof hangs_from_any_stop(stops, start)
   spec var seen = range_list(0, stops.size).map(_ => false)
   spec var forks = range_list(0, 1)
@@ -256,6 +262,7 @@ pub fn choose(part: [Stitch]) -> List<Move> {
     spec seen = seen.with_item_at(link.stop, true)
   }
 
+  // Each of the tree's links has had one move, and the tree has one link for each stitch.
   proof walk_sees_all(stops, start, seen)
   prove every s: Stitch {
     seen_along(stops, start, seen, s) == hung_along(stops, start, s)
