@@ -29,4 +29,6 @@
 - Only files named exactly as the program names its pictures are removed from the folder. A run is
   refused if one of them is its own motif or region. Runs that share a folder take turns.
 - A run that's cut short may leave some of its pictures unwritten, and is mended by running it again.
+  A power cut soon after a run may lose or damage its pictures too. Neither mixes two runs' pictures.
+- The map's squares get wider from 1,000 journeys on, so that no number hides another.
 - A region has no size limit but memory. If that runs out, the exit code is 102.

@@ -33,7 +33,7 @@ the last, cross the back to the hole where you began. A diagram grows with its p
 large one.
 
 The exit code is 2 for a mistake in the command or a chart, and 1 if the output can't be written. A
-million stitches take about 6 seconds and 1.4 GB of memory.
+million stitches take 6 to 11 seconds and 1.4 GB of memory.
 
 ## Drawing your own
 
@@ -52,19 +52,38 @@ centered on the region, and a stitch is kept if it crosses a filled square or ru
 
 ## How far it can be trusted
 
-**Proved,** of every plan that's made:
-- Given the motif and the region as they were read, the pattern has just those stitches of the
-  repeated motif that fit in the region.
-- Each of those is either covered exactly once on the front and once on the back, or is in exactly
-  one dropped part. No thread lies anywhere else.
+**Proved,** from the charts to the numbers on a diagram:
+- A motif has just the stitches that its chart draws, and a region just the squares that its chart
+  marks, less the margins. A chart is accepted if it's drawn as above and isn't empty, and is
+  refused otherwise.
+- A rectangle, an oval or a diamond has just the squares whose centers are in it. Every shape, even
+  a heart, is the same on the left and the right.
+- The pattern has just those stitches of the repeated motif that fit in the region.
+- Every pattern gets a plan. Finding its parts and their routes always ends, and never panics.
+- Each stitch is either covered exactly once on the front and once on the back, or is in exactly one
+  dropped part. No thread lies anywhere else.
 - Each journey is one unbroken thread that changes sides at every hole, never skips a hole, and ends
   where it began.
-- Stitches that share a hole are never split between journeys or dropped parts. Every dropped part
-  is below the chosen count, and no journey is.
+- Each journey and each dropped part is connected, and stitches that share a hole are never split
+  between them. Every dropped part is below the chosen count, and no journey is.
+- A journey's arrows are numbered from 1, at its start. Following them covers each of its stitches
+  once on each side, and nothing else. The dashes are the thread that this leaves on the back, and
+  what's "already sewn" on the way home is what the way out's arrows sewed.
 
-**Checked on every run:** that the order chosen for a part's stitches can be followed, and has each
-of them once. If it didn't, the program would stop before it saved anything.
+**Where the proofs stop.** They begin at a chart's text or a shape's name and size, and end at lists
+of arrows, dashes and stitches between holes. They don't cover turning those lists into SVG, or the
+code that passes each step's answer to the next. They assume that memory doesn't run out, and that
+Stet's library does what it says. A region whose count of squares overflows would panic as it's
+made. No rule rests on a check at run time: the needle still checks each route, but that's proved to
+pass.
 
-**Only tested:** that this check always passes; reading charts and making shapes; which passes count
-as side branches; the printed list, the pictures, and the handling of the folder. test/follow.py
-sews 150 random patterns from their saved diagrams, and compares both sides with a model of its own.
+**Only tested:**
+- the command line, a heart's outline, and the wording and position of a chart's mistakes;
+- which route is chosen, which passes count as side branches, and where the way home begins;
+- the printed list and its order, and all that's drawn in the pictures;
+- the handling of the folder, including two runs at once, a kill, a failing disk and a power cut.
+
+test/follow.py runs the built program on 150 random region charts, 60 shapes and two large patterns,
+and compares what it prints and draws with a model of its own. It sews each diagram by its numbers,
+and reads its ring, dashes, colors and earlier stitches. It also reads the map's journeys, numbers
+and dotted parts, and checks that no number hides another.
