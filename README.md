@@ -38,8 +38,8 @@ million stitches take 6 to 11 seconds and 1.4 GB of memory.
 ## Drawing your own
 
 A **motif** is one repeat. Draw its holes as `.` (or `o` or `+`) on every other line and column, and
-its stitches between them as `-`, `|`, `/`, `\` or `X`. Its last column of holes is the first column
-of the next repeat, and likewise for rows. This one is 4 squares by 2:
+its stitches between them as `-`, `|`, `/`, `\` or `X` (or `x`). Its last column of holes is the
+first column of the next repeat, and likewise for rows. This one is 4 squares by 2:
 
     . . . . .
      \  |  /
@@ -54,8 +54,8 @@ centered on the region, and a stitch is kept if it crosses a filled square or ru
 
 **Proved,** from the charts to the numbers on a diagram:
 - A motif has just the stitches that its chart draws, and a region just the squares that its chart
-  marks, less the margins. A chart is accepted if it's drawn as above and isn't empty, and is
-  refused otherwise.
+  marks, less the margins. A chart is accepted just if it's drawn as above and has a stitch or a
+  square. A motif also has to be at least one square each way.
 - A rectangle, an oval or a diamond has just the squares whose centers are in it. Every shape, even
   a heart, is the same on the left and the right.
 - The pattern has just those stitches of the repeated motif that fit in the region.
@@ -73,9 +73,8 @@ centered on the region, and a stitch is kept if it crosses a filled square or ru
 **Where the proofs stop.** They begin at a chart's text or a shape's name and size, and end at lists
 of arrows, dashes and stitches between holes. They don't cover turning those lists into SVG, or the
 code that passes each step's answer to the next. They assume that memory doesn't run out, and that
-Stet's library does what it says. A region whose count of squares overflows would panic as it's
-made. No rule rests on a check at run time: the needle still checks each route, but that's proved to
-pass.
+Stet's library does what it says. No rule rests on a check at run time: the needle still checks each
+route, but that's proved to pass.
 
 **Only tested:**
 - the command line, a heart's outline, and the wording and position of a chart's mistakes;
