@@ -355,3 +355,6 @@ check_shape([". .", "|", ". .", "", ". ."], "rectangle", 40, 50, None)
 
 # This is one part, with every stitch that there is room for.
 check_chart([".-.", "|X", ". ."], {(x, y) for x in range(100) for y in range(100)}, 1)
+
+# Five-digit numbers on diagonals that nothing crosses, each half a square from an upright's number.
+check_shape([".-.", "|/", ". ."], "rectangle", 70, 70, None)
