@@ -21,8 +21,8 @@ fn is_crossed(stitch: Stitch, part: Set<Stitch>) -> Bool {
 }
 
 // Squares have to be large enough for the longest number, and for two of them if stitches cross.
-fn scale_for(part: Set<Stitch>) -> Int {
-  widest = svg.tag_width(part.size)
+fn scale_for(part: Set<Stitch>, last_number: Int) -> Int {
+  widest = svg.tag_width(last_number)
   if part.any(stitch => is_crossed(stitch, part)) { max(64, widest * 5 / 2) } else { widest + 34 }
 }
 
@@ -92,7 +92,7 @@ fn key() -> Html {
 
 // `index` is the journey's position in the plan.
 pub fn draw(index: Int, journey: Journey) -> Text {
-  swatch = Swatch.around(journey.part, scale_for(Set.of(journey.part)))
+  swatch = Swatch.around(journey.part, scale_for(Set.of(journey.part), journey.part.size))
   panels = guide.of(journey)
   way_out = draw_panel(swatch, journey, panels.way_out)
   way_home = draw_panel(swatch, journey, panels.way_home)

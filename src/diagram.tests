@@ -1,4 +1,4 @@
-import ./samples { drawn, repeated }
+import ./samples { drawn, repeated, subsets }
 
 // Lists what a piece of a diagram shows on one side: each line, with its number if it has one.
 fn lines_in(piece: Str, side: Str) -> List<Text> {
@@ -18,19 +18,35 @@ test "the front is numbered in order, with the side branch in the first panel" {
   expect lines_in(way_home, "back") == ["M188 92L140 92", "M92 92L44 92"]
 }
 
+fn check_tags_apart(piece: Str) {
+  tags = piece.split_text("<g stroke='none'><rect").list()[1..].map(tag => {
+    values = tag.split('\'').filter_map(value => value.to_int())
+    (values[0], values[1], values[2], values[3])
+  })
+
+  for i, (x, y, width, height) in tags {
+    for (other_x, other_y, other_width, _) in tags[..i] {
+      expect x >= other_x + other_width or other_x >= x + width or (y - other_y).abs() >= height
+    }
+  }
+}
+
 test "no number hides another, even where every stitch is there" {
   size = each(1, 4, 9)
   picture = draw(0, Journey(repeated(".-.\n|X\n. .", size, size).keys()))
-  for piece in picture.split_text("The way home") {
-    tags = piece.split_text("<g stroke='none'><rect").list()[1..].map(tag => {
-      values = tag.split('\'').filter_map(value => value.to_int())
-      (values[0], values[1], values[2], values[3])
+  for piece in picture.split_text("The way home") { check_tags_apart(piece) }
+}
+
+// A tag can only reach those on its own square or the next, so two squares show every case.
+test "no number hides another, whatever the stitches and however long the numbers" {
+  number = 10.pow(each(0..10))
+  (width, height) = each((2, 1), (1, 2))
+  for part in subsets(repeated(".-.\n|X\n. .", width, height).keys()) {
+    swatch = Swatch.around(part.keys(), scale_for(part, number))
+    labels = part.map(stitch => {
+      label(swatch, Arrow { number, tail: stitch.first, tip: stitch.last(), leg: :out }, part)
     })
 
-    for i, (x, y, width, height) in tags {
-      for (other_x, other_y, other_width, _) in tags[..i] {
-        expect x >= other_x + other_width or other_x >= x + width or (y - other_y).abs() >= height
-      }
-    }
+    check_tags_apart(Html.join(labels).text())
   }
 }

@@ -1,5 +1,5 @@
 import ./parts
-import ./samples { Sample, drawn, repeated, scattered }
+import ./samples { Sample, drawn, repeated, scattered, subsets }
 
 // Lists the holes that the needle goes through, each as its column and row.
 fn holes_visited(chart: Str) -> Text {
@@ -44,13 +44,7 @@ test "any part can be sewn" (samples: List<Sample>) {
 }
 
 test "every part that fits in two squares can be sewn" {
-  everything = repeated(".-.\n|X\n. .", 2, 1).keys()
-  for chosen in 0..(1 << everything.size) {
-    var stitches = Set<Stitch>()
-    for bit, stitch in everything {
-      if ((chosen >> bit) & 1) == 1 { stitches.add(stitch) }
-    }
-
+  for stitches in subsets(repeated(".-.\n|X\n. .", 2, 1).keys()) {
     for part in parts.find(stitches) { check_sews(part) }
   }
 }

@@ -24,3 +24,18 @@ pub fn drawn(chart: Str) -> Set<Stitch> {
       and not (stitch.slant == :down and stitch.first.x == repeat.width)
   })
 }
+
+// Returns every way to choose one or more of the stitches.
+pub fn subsets(stitches: [Stitch]) -> List<Set<Stitch>> {
+  var found = List<Set<Stitch>>()
+  for chosen in 1..(1 << stitches.size) {
+    var subset = Set<Stitch>()
+    for bit, stitch in stitches {
+      if ((chosen >> bit) & 1) == 1 { subset.add(stitch) }
+    }
+
+    found.push(subset)
+  }
+
+  found
+}
