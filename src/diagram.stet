@@ -20,10 +20,15 @@ fn is_crossed(stitch: Stitch, part: Set<Stitch>) -> Bool {
   }
 }
 
-// Squares have to be large enough for the longest number, and for two of them if stitches cross.
+// A square has room for the longest number with an arrowhead at either end, and for a diagonal's
+// number beside an upright stitch's, half a square away. Crossing stitches' numbers are closer yet.
 fn scale_for(part: Set<Stitch>, last_number: Int) -> Int {
   widest = svg.tag_width(last_number)
-  if part.any(stitch => is_crossed(stitch, part)) { max(64, widest * 5 / 2) } else { widest + 34 }
+  if part.any(stitch => is_crossed(stitch, part)) {
+    max(64, widest * 5 / 2)
+  } else {
+    max(widest + 34, 2 * widest)
+  }
 }
 
 // A number sits at the middle of its stitch, or higher up if another stitch crosses it there.
