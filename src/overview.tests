@@ -25,3 +25,12 @@ test "the map's squares grow, so that a number of four digits doesn't hide its n
   expect picture.contains("<rect x='31967' y='37' width='26'")  // This is number 999.
   expect picture.contains("<rect x='31996' y='37' width='32'")
 }
+
+test "row 10,000 has its whole number on the map" {
+  area = region.Shape { outline: :rectangle, width: 1, height: 10_000 }.region()
+  picture = map(area, plan.make(Set(), 1))
+  tag = picture.cut_text("text-anchor='end'>10000<").0.cut_last('<').1 else panic("there's no tag")
+
+  // The number ends here, and its five digits take 28 to 32 pixels, depending on the font.
+  expect tag.split('\'').get(1)?.to_int() is some(end) and end >= 32
+}
