@@ -15,6 +15,7 @@ from fractions import Fraction
 from pathlib import Path
 
 SVG = "{http://www.w3.org/2000/svg}"
+WIDEST_DIGIT = 6.4  # This is a ruler's digit in DejaVu Sans, the widest of the usual fonts.
 
 
 def stitch(a, b):
@@ -86,6 +87,8 @@ class Fabric:
         ticks = group.findall(f"{SVG}g[@font-size]/{SVG}text")
         above = [t for t in ticks if t.get("text-anchor") == "middle"]
         beside = [t for t in ticks if t.get("text-anchor") == "end"]
+        for t in beside:
+            assert int(t.get("x")) >= WIDEST_DIGIT * len(t.text), "a row's number is cut off"
         (left,) = {int(t.text) - self.xs.index(int(t.get("x"))) for t in above} or {0}
         (top,) = {int(t.text) - self.ys.index(int(t.get("y")) - 4) for t in beside} or {0}
         self.columns = {x: left + i for i, x in enumerate(self.xs)}
@@ -358,3 +361,6 @@ check_chart([".-.", "|X", ". ."], {(x, y) for x in range(100) for y in range(100
 
 # Five-digit numbers on diagonals that nothing crosses, each half a square from an upright's number.
 check_shape([".-.", "|/", ". ."], "rectangle", 70, 70, None)
+
+# This is a long border, whose rows have numbers of up to five digits.
+check_shape([".-.", "|", ". ."], "rectangle", 1, 10_010, None)
