@@ -7,7 +7,7 @@ import ./summary
 import ./svg { Swatch }
 
 fn swatch_for(region: Region, scale: Int) -> Swatch {
-  Swatch { from: Hole { x: 0, y: 0 }, to: Hole { x: region.width, y: region.height }, scale }
+  Swatch(Hole { x: 0, y: 0 }, Hole { x: region.width, y: region.height }, scale)
 }
 
 // Shades the region's squares, with a rectangle for each run of them in a row.

@@ -3,10 +3,16 @@ import markup
 import ./grid { Hole, Stitch }
 
 // A rectangle of fabric between two holes, drawn with `scale` pixels to a square. The holes are
-// `margin` in from the edges of its picture.
-pub data Swatch { from: Hole, to: Hole, scale: Int }
+// `left_margin` in from the left edge of its picture, and `margin` in from the others.
+pub type Swatch { from: Hole, to: Hole, pub readonly scale: Int, left_margin: Int }
 
-pub const margin = 44
+const margin = 44
+
+pub fn Swatch.new(from: Hole, to: Hole, scale: Int) -> Swatch {
+  // The rows are numbered on the left, where the usual margin has room for three digits.
+  extra_digits = max("{to.y}".size - 3, 0)
+  Swatch { from, to, scale, left_margin: margin + 7 * extra_digits }
+}
 
 // Returns the smallest swatch that holds the stitches.
 pub fn Swatch.around(stitches: [Stitch], scale: Int) -> Swatch {
@@ -20,12 +26,12 @@ pub fn Swatch.around(stitches: [Stitch], scale: Int) -> Swatch {
     }
   }
 
-  Swatch { from, to, scale }
+  Swatch(from, to, scale)
 }
 
 pub fn Swatch.width(self) -> Int { @x(@to) + margin }
 pub fn Swatch.height(self) -> Int { @y(@to) + margin }
-pub fn Swatch.x(self, hole: Hole) -> Int { margin + (hole.x - @from.x) * @scale }
+pub fn Swatch.x(self, hole: Hole) -> Int { @left_margin + (hole.x - @from.x) * @scale }
 pub fn Swatch.y(self, hole: Hole) -> Int { margin + (hole.y - @from.y) * @scale }
 
 // Draws the cloth and its holes.
@@ -33,12 +39,14 @@ pub fn Swatch.fabric(self) -> Html {
   var rows = ""
   for y in @from.y..=@to.y {
     // This ends a pixel late, so that the last dot is surely drawn.
-    rows.add("M{margin} {@y(Hole { x: 0, y })}H{@x(@to) + 1}")
+    rows.add("M{@left_margin} {@y(Hole { x: 0, y })}H{@x(@to) + 1}")
   }
 
-  inset = margin - 18
+  border = 18
+  left = @left_margin - border
+  top = margin - border
   """
-    <rect x="{inset}" y="{inset}" width="{@width() - 2 * inset}" height="{@height() - 2 * inset}" rx="6" fill="#faf5e9"/>
+    <rect x="{left}" y="{top}" width="{@x(@to) + border - left}" height="{@y(@to) + border - top}" rx="6" fill="#faf5e9"/>
     <path d="{rows}" stroke="#cfc3a6" stroke-width="3" stroke-dasharray="0 {@scale}"/>
 
     """
@@ -52,8 +60,9 @@ pub fn Swatch.rulers(self) -> Html {
     numbers.push("<text x='{@x(Hole { x, y: 0 })}' y='21' text-anchor='middle'>{x}</text>")
   }
 
+  end = @left_margin - 21
   for y in @from.y.round_up(step)..=@to.y by step {
-    numbers.push("<text x='23' y='{@y(Hole { x: 0, y }) + 4}' text-anchor='end'>{y}</text>")
+    numbers.push("<text x='{end}' y='{@y(Hole { x: 0, y }) + 4}' text-anchor='end'>{y}</text>")
   }
 
   "<g font-size='10' fill='#77705f'>{numbers}</g>\n"
@@ -105,12 +114,4 @@ pub fn document(title: Str, width: Int, height: Int, body: [Html]) -> Text {
 
     """
   picture.xml()
-}
-
-test "stitches are placed from the swatch's own corner" {
-  swatch = Swatch { from: Hole { x: 5, y: 2 }, to: Hole { x: 7, y: 3 }, scale: 10 }
-  expect swatch.width() == 108 and swatch.height() == 98
-  expect swatch.lines([Stitch { first: Hole { x: 6, y: 2 }, slant: :down_left }], "red", 2)
-    .text()
-    .contains("'M54 44L44 54'")
 }

@@ -1,3 +1,11 @@
+test "stitches are placed from the swatch's own corner" {
+  swatch = Swatch(Hole { x: 5, y: 2 }, Hole { x: 7, y: 3 }, 10)
+  expect swatch.width() == 108 and swatch.height() == 98
+  expect swatch.lines([Stitch { first: Hole { x: 6, y: 2 }, slant: :down_left }], "red", 2)
+    .text()
+    .contains("'M54 44L44 54'")
+}
+
 // A ruler's digit is at most this wide. DejaVu Sans is the widest of the usual fonts.
 const widest_digit = 6.4
 
