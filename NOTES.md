@@ -3,9 +3,19 @@
 ## Open questions
 - **Is a part always one thread, however long?** The spec gives each part a thread and doesn't
   mention a thread's length, so a part is never split. A large one takes more thread than anyone
-  would cut at once.
+  would cut at once: README's heart takes about 4 m on 14-count fabric. It could instead be split
+  at a chosen length.
 - **Do two diagonals that cross in a square touch?** Here they don't. The needle can only change
-  lines at a hole, so a lone cross is two parts.
+  lines at a hole, so a lone cross is two parts, and `--min-stitches 2` drops both.
+- **May a run remove files that it didn't make?** It goes by name alone, so someone's own map.svg or
+  journey-2024.svg in the `--out` folder is lost without warning, and so is a diagram that they
+  edited. It could instead refuse a file that isn't just as it left it.
+- **Should the old pictures outlast a failed run?** They're removed first, so a full disk can leave
+  none. Keeping them would take room for both sets.
+- **Should a huge diagram be cut into pages?** It's one file. Chromium opened one of 110,000
+  stitches, but not one of 500,000 (220 MB) in three minutes. On a map with 320,000 dropped
+  stitches, it drew them solid and not dotted.
+- **Should there be a size limit?** There's none, so a mistyped size can take all the memory.
 
 ## Rules that must always hold
 1. The back looks like the front: every stitch is sewn exactly once on each side, and no thread
@@ -23,12 +33,15 @@
 - A region chart's empty margins are cut off, so its holes are counted from its filled squares.
 - A square is in a shape if its center is. A repeat that can't be centered exactly is half a square
   up or to the left.
-- Journeys and dropped parts are listed in the reading order of their first holes.
-- A route goes as straight as it can, and at a fork it takes the shorter ways first. It isn't
-  promised to have the fewest side branches. The same input always gives the same route.
+- Journeys and dropped parts are listed in the reading order of their top holes, the leftmost if
+  there are several. A journey may start at another hole.
+- A route prefers to go straight, and to take the shorter ways first at a fork. Neither is promised,
+  nor are the fewest side branches: in a part with loops, a side branch can be longer than the rest
+  of the main line. The same input always gives the same route.
 - Only files named exactly as the program names its pictures are removed from the folder. A run is
   refused if one of them is its own motif or region. Runs that share a folder take turns.
 - A run that's cut short may leave some of its pictures unwritten, and is mended by running it again.
   A power cut soon after a run may lose or damage its pictures too. Neither mixes two runs' pictures.
-- The map's squares get wider from 1,000 journeys on, so that no number hides another.
-- A region has no size limit but memory. If that runs out, the exit code is 102.
+  A kill may also leave a hidden, half-written file, which stays until that picture is saved again.
+- Squares and margins widen for long numbers, so that none hides another or runs off the page.
+- If memory runs out, the exit code is 102, unless the system kills the run first.

@@ -19,8 +19,9 @@ with fewer stitches than `--min-stitches` are dropped. The first example prints:
     Dropped: 1 stitch at (2,16)-(2,17)
     Dropped: 1 stitch at (46,16)-(46,17)
 
-Holes are (column,row), from (0,0) at the top left. These pictures go in the `--out` folder, in
-place of any from an earlier run:
+Holes are (column,row), from (0,0) at the top left. A dropped part is listed by one of its stitches,
+and the map shows the rest. These pictures go in the `--out` folder. Every file there that's named
+like one of them is removed first, whoever made it.
 
 | File | What it shows |
 |-|-|
@@ -73,8 +74,9 @@ centered on the region, and a stitch is kept if it crosses a filled square or ru
 **Where the proofs stop.** They begin at a chart's text or a shape's name and size, and end at lists
 of arrows, dashes and stitches between holes. They don't cover turning those lists into SVG, or the
 code that passes each step's answer to the next. They assume that memory doesn't run out, and that
-Stet's library does what it says. No rule rests on a check at run time: the needle still checks each
-route, but that's proved to pass.
+Stet's library does what it says. Only planning and numbering are proved never to panic: the rules
+for charts, shapes and the pattern say that any answer they give is right. No rule rests on a check
+at run time: the needle still checks each route, but that's proved to pass.
 
 **Only tested:**
 - the command line, a heart's outline, and the wording and position of a chart's mistakes;
@@ -82,7 +84,7 @@ route, but that's proved to pass.
 - the printed list and its order, and all that's drawn in the pictures;
 - the handling of the folder, including two runs at once, a kill, a failing disk and a power cut.
 
-test/follow.py runs the built program on 150 random region charts, 60 shapes and two large patterns,
+test/follow.py runs the built program on 150 random region charts, 60 shapes and four large patterns,
 and compares what it prints and draws with a model of its own. It sews each diagram by its numbers,
 and reads its ring, dashes, colors and earlier stitches. It also reads the map's journeys, numbers
-and dotted parts, and checks that no number hides another.
+and dotted parts, and checks that no number hides another and no row's number is cut off.
