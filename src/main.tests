@@ -17,6 +17,14 @@ fn refusal(message: Str) -> CommandResult {
   CommandResult { exit_code: 2, stderr: "blackwork: {message}\n" }
 }
 
+fn in_the_way(paths: [Text]) -> CommandResult {
+  advice = "this isn't a picture as a run saved it, so move it or choose another folder"
+  CommandResult {
+    exit_code: 2,
+    stderr: paths.map(path => "blackwork: {path}: {advice}\n").join(""),
+  }
+}
+
 test "the pattern is drawn for a shape or a chart" with scenarios {
   with_tool(() => {
     expect run_command("slope --shape rectangle:2x1 --out new/out").exit_code == 0
@@ -103,6 +111,25 @@ test "an earlier run's diagrams are removed, and other files are left alone" wit
     expect saved("out/map.svg").contains("1 part dropped")
     expect read_file("out/journey-002.svg") is none
     expect saved("out/journey-002 copy.svg") == "mine"
+  })
+}
+
+test "my own files and an edited diagram are named, and the run is refused" with scenarios {
+  with_tool(() => {
+    write_file("mine/pattern.svg", saved("slope"))
+    write_file("mine/journey-2024.svg", saved("corner"))
+    expect run_command("slope --shape rectangle:2x1 --out mine")
+      == in_the_way(["mine/journey-2024.svg", "mine/pattern.svg"])
+    expect saved("mine/pattern.svg") == saved("slope") and read_file("mine/map.svg") is none
+    expect saved("mine/journey-2024.svg") == saved("corner")
+
+    expect run_command("mine/pattern.svg --region mine/journey-2024.svg --out out").exit_code == 0
+    command = "slope --region mine/journey-2024.svg --min-stitches 2 --out out"
+    expect run_command(command).exit_code == 0
+    noted = "<svg xmlns='http://www.w3.org/2000/svg'><text>Sew this one in red</text></svg>\n"
+    write_file("out/journey-001.svg", noted)
+    expect run_command(command) == in_the_way(["out/journey-001.svg"])
+    expect saved("out/journey-001.svg") == noted
   })
 }
 
