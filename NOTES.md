@@ -7,9 +7,6 @@
   at a chosen length.
 - **Do two diagonals that cross in a square touch?** Here they don't. The needle can only change
   lines at a hole, so a lone cross is two parts, and `--min-stitches 2` drops both.
-- **May a run remove files that it didn't make?** It goes by name alone, so someone's own map.svg or
-  journey-2024.svg in the `--out` folder is lost without warning, and so is a diagram that they
-  edited. It could instead refuse a file that isn't just as it left it.
 - **Should the old pictures outlast a failed run?** They're removed first, so a full disk can leave
   none. Keeping them would take room for both sets.
 - **Should a huge diagram be cut into pages?** It's one file. Chromium opened one of 110,000
@@ -26,6 +23,9 @@
    dropped only if it has fewer stitches than I chose.
 5. The pattern is my motif, repeated over all of my region, and nothing sticks out of it.
 6. If I follow a diagram's numbers, I sew the pattern in the picture.
+7. No run ever removes or changes a file that I made or edited.
+8. A refused run leaves my folder just as it was.
+9. A folder never holds pictures from two different plans.
 
 ## Other rules
 - A stitch joins two neighboring holes, straight or diagonally. A longer line is several stitches.
@@ -38,10 +38,12 @@
 - A route prefers to go straight, and to take the shorter ways first at a fork. Neither is promised,
   nor are the fewest side branches: in a part with loops, a side branch can be longer than the rest
   of the main line. The same input always gives the same route.
-- Only files named exactly as the program names its pictures are removed from the folder. A run is
-  refused if one of them is its own motif or region. Runs that share a folder take turns.
-- A run that's cut short may leave some of its pictures unwritten, and is mended by running it again.
-  A power cut soon after a run may lose or damage its pictures too. Neither mixes two runs' pictures.
-  A kill may also leave a hidden, half-written file, which stays until that picture is saved again.
+- A file is named like a picture only if a run could have given it just that name, so journey-1.svg
+  isn't. Map.svg is only on a disk that ignores case. One that can't be read is refused too.
+- Runs that share a folder take turns. If I edit a picture or take its name while a run is saving,
+  the run stops with 1 and keeps my file. Only an edit in the instant between its last look at an
+  old picture and that picture's removal goes unseen.
+- A run that's cut short may leave some of its pictures unwritten. A kill may also leave a hidden,
+  half-written file, which stays until that picture is saved again.
 - Squares and margins widen for long numbers, so that none hides another or runs off the page.
 - If memory runs out, the exit code is 102, unless the system kills the run first.

@@ -20,8 +20,7 @@ with fewer stitches than `--min-stitches` are dropped. The first example prints:
     Dropped: 1 stitch at (46,16)-(46,17)
 
 Holes are (column,row), from (0,0) at the top left. A dropped part is listed by one of its stitches,
-and the map shows the rest. These pictures go in the `--out` folder. Every file there that's named
-like one of them is removed first, whoever made it.
+and the map shows the rest. These pictures go in the `--out` folder, in place of an earlier run's.
 
 | File | What it shows |
 |-|-|
@@ -35,6 +34,17 @@ large one.
 
 The exit code is 2 for a mistake in the command or a chart, and 1 if the output can't be written. A
 million stitches take 6 to 11 seconds and 1.4 GB of memory.
+
+### Your own files
+
+A run only removes a picture that's byte for byte as some run saved it under that name, which it
+tells by a checksum on the picture's last line. You can copy or move the whole folder. If anything
+else there is named like a picture, such as an edited, renamed or empty file, a link or a folder,
+the run names each one, changes nothing and exits with 2. Move them, or choose another folder. Files
+with other names are left alone.
+
+Pictures from an older version, which have no checksum, are refused too, and so is one that a power
+cut damaged. Delete those by hand. After a kill or a full disk, just run the command again.
 
 ## Drawing your own
 
@@ -71,18 +81,25 @@ centered on the region, and a stitch is kept if it crosses a filled square or ru
   once on each side, and nothing else. The dashes are the thread that this leaves on the back, and
   what's "already sewn" on the way home is what the way out's arrows sewed.
 
-**Where the proofs stop.** They begin at a chart's text or a shape's name and size, and end at lists
-of arrows, dashes and stitches between holes. They don't cover turning those lists into SVG, or the
-code that passes each step's answer to the next. They assume that memory doesn't run out, and that
-Stet's library does what it says. Only planning and numbering are proved never to panic: the rules
-for charts, shapes and the pattern say that any answer they give is right. No rule rests on a check
-at run time: the needle still checks each route, but that's proved to pass.
+**Proved** of the folder:
+- A file is removed only after its checksum was found to match, and the only way that a run writes a
+  file is one that fails if the name is taken.
+- A run that's refused for a file in its way has removed nothing and saved nothing.
+
+**Where the proofs stop.** The stitches' proofs begin at a chart's text or a shape's name and size,
+and end at lists of arrows, dashes and stitches between holes. They don't cover turning those lists
+into SVG, or the code that passes each step's answer to the next. They assume that memory doesn't
+run out, and that Stet's library does what it says. Only planning and numbering are proved never to
+panic: the rules for charts, shapes and the pattern say that any answer they give is right. No rule
+rests on a check at run time: the needle still checks each route, but that's proved to pass.
 
 **Only tested:**
 - the command line, a heart's outline, and the wording and position of a chart's mistakes;
 - which route is chosen, which passes count as side branches, and where the way home begins;
 - the printed list and its order, and all that's drawn in the pictures;
-- the handling of the folder, including two runs at once, a kill, a failing disk and a power cut.
+- that the checksum shows an edit or a new name, and which files are in the way;
+- the rest of the folder's handling, including two runs at once, an edit during a run, a kill, a
+  failing disk and a power cut.
 
 test/follow.py runs the built program on 150 random region charts, 60 shapes and four large patterns,
 and compares what it prints and draws with a model of its own. It sews each diagram by its numbers,

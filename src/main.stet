@@ -8,7 +8,21 @@ import ./output
 import ./pattern
 import ./plan
 import ./region { Region, Shape }
+import ./seal
 import ./summary
+
+// A file is removed only after its seal was found intact, and nothing can write over one.
+claim before io.Folder.remove(_, name, _) { seal.is_intact(name, _) returned true }
+
+claim never uses files except [
+  files.read,
+  io.make_folders,
+  io.Folder.open_to_edit,
+  io.Folder.lock,
+  io.Folder.sync,
+  io.Folder.remove,
+  io.Folder.save_new,
+]
 
 type StitchCount = Int where it >= 0, "can't be negative"
 
@@ -41,21 +55,11 @@ fn chosen_region(options: Options) -> Region {
   read_chart(options.region else panic("Options has a shape or a region"), region.parse)
 }
 
-fn protect_input(file: cli.File, folder: Path) {
-  if output.would_replace(folder, file.path()) {
-    fail BadInput { message: "{file.text()}: the pictures would replace this file" }
-  }
-}
-
 fn run(options: Options) {
   repeat = read_chart(options.motif, motif.parse)
   area = chosen_region(options)
-  folder = options.out.path()
-  protect_input(options.motif, folder)
-  if options.region is some(file) { protect_input(file, folder) }
-
   planned = plan.make(pattern.fill(repeat, area), options.min_stitches)
-  output.save(folder, area, planned)
+  output.save(options.out.path(), area, planned)
   io.write_stdout(summary.text(planned))
 }
 
@@ -63,11 +67,18 @@ fn report(exit_code: u8, message: Str) -> u8 {
   io.report(exit_code, "blackwork: {system.unquoted_line(message)}")
 }
 
+fn report_in_the_way(paths: [Text]) -> u8 {
+  advice = "this isn't a picture as a run saved it, so move it or choose another folder"
+  for path in paths { _ = report(2, "{path}: {advice}") }
+  2
+}
+
 fn main() -> u8 {
   options = cli.read<Options>("blackwork") catch e { return cli.report(e) }
   run(options) catch failure {
     return match failure {
       BadInput(bad) => report(2, bad.message)
+      output.InTheWay(found) => report_in_the_way(found.paths)
       io.Error(e) => report(1, e.unquoted())
     }
   }

@@ -142,10 +142,8 @@ test "a chart is never replaced by a picture" with scenarios {
   with_tool(() => {
     write_file("pattern.svg", saved("slope"))
     write_file("map.svg", "#")
-    expect run_command("pattern.svg -r corner -o .")
-      == refusal("pattern.svg: the pictures would replace this file")
-    expect run_command("slope -r map.svg -o .")
-      == refusal("map.svg: the pictures would replace this file")
+    expect run_command(each("pattern.svg -r corner -o .", "slope -r map.svg -o ."))
+      == in_the_way(["map.svg", "pattern.svg"])
     expect saved("pattern.svg") == saved("slope") and saved("map.svg") == "#"
   })
 }
@@ -185,13 +183,36 @@ test "a run that's cut short never mixes two plans, and is mended by another" wi
 
 test "a power cut never leaves an earlier plan's picture beside a new one" with scenarios {
   with_tool(() => {
+    expect run_command("slope -r corner -o earlier").exit_code == 0
+    earlier = pictures_in("earlier")
     for name in ["pattern", "map", "journey-001", "journey-002"] {
-      write_file("out/{name}.svg", "earlier")
+      write_file("out/{name}.svg", saved("earlier/{name}.svg"))
     }
 
-    _ = simulate(() => run_command("slope -s oval:1x1 -o out"))
-    found = pictures_in("out").filter_map(picture => picture)
-    expect found.all(picture => picture == "earlier") or not found.has("earlier")
+    outcome = simulate(() => run_command("slope -s oval:1x1 -o out"))
+    expect not outcome.stderr.contains("move it")
+    found = pictures_in("out")
+    expect are_from(found, earlier) or not found.any(picture => earlier.has(picture))
+  })
+}
+
+test "a picture that can't be read is in the way" with scenarios {
+  with_tool(() => {
+    expect run_command("slope -r corner -o out").exit_code == 0
+    main_host().run_function(() => {
+      file_details.set_metadata(io.Folder.open_to_edit("out"), "map.svg", mode: 0o200)
+    })
+
+    expect run_command("slope -r corner -o out") == in_the_way(["out/map.svg"])
+  })
+}
+
+test "on a disk that ignores case, a name in capitals is in the way too" with scenarios {
+  with_tool(() => {
+    main_host().edit_disk(disk => { disk.ignores_case = true })
+    write_file("out/Map.svg", "mine")
+    expect run_command("slope -r corner -o out") == in_the_way(["out/map.svg"])
+    expect look_in("out") == Map.of_pairs([("Map.svg", :file(copy "mine".bytes))])
   })
 }
 
@@ -271,7 +292,8 @@ fn do_by_hand(deed: Deed, before: Map<Text, Found>) {
     :remove(place) => io.remove(path_of(place))
     :make_link(place, to) => {
       io.remove(path_of(place))
-      file_details.make_symlink("../two/{to.file_name}", path_of(place))
+      top = io.Folder.open_to_edit(".")
+      file_details.make_symlink_below(top, "out/{place.file_name}", "../two/{to.file_name}")
     }
     :make_folder(place) => {
       io.remove(path_of(place))

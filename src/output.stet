@@ -1,9 +1,10 @@
 // The folder that the pictures are saved in.
-import io
+import io { Folder }
 import ./diagram
 import ./overview
 import ./plan { Plan }
 import ./region { Region }
+import ./seal
 
 const pattern_name = "pattern.svg"
 const map_name = "map.svg"
@@ -18,31 +19,67 @@ fn is_picture_name(name: Str) -> Bool {
     and name == journey_name(number)
 }
 
-fn pictures_in(folder: Path) -> List<Text> {
-  io.list_names(folder).filter(name => is_picture_name(name))
+// The paths of whatever is named like a picture, but isn't as a run saved it.
+pub data InTheWay { paths: List<Text> }
+
+// A file that we may not read could be anyone's.
+fn is_saved_picture(folder: Folder, name: Str) -> Bool {
+  file = folder.open(name) catch io.Error { reason: :denied, .. } { return false }
+  seal.is_intact(name, file)
 }
 
-// Whether saving to the folder would replace or remove this file.
-pub fn would_replace(folder: Path, file: Path) -> Bool {
-  io.stat(folder)?.kind == :folder
-    and pictures_in(folder).any(name => io.is_same_file("{folder}/{name}", file))
+// Returns the pictures that earlier runs saved. Fails if anything else is named like one.
+fn old_pictures(folder: Folder) -> List<io.Entry> {
+  claim if succeeds {
+    every picture in result { seal.is_intact(picture.name, _) returned true }
+  }
+
+  // On a disk that ignores case, someone's Map.svg is in the way of map.svg. Looking it up tells.
+  names = Set.of(folder.list_names().map(name => name.lower_ascii()))
+  var pictures = List<io.Entry>(), paths = List<Text>()
+  for name in names {
+    if not is_picture_name(name) { continue }
+    stat = folder.stat(name) else continue
+    if stat.kind == :file and is_saved_picture(folder, name) {
+      pictures.push(io.Entry { name, stat })
+    } else {
+      paths.push(folder.name_of(name))
+    }
+  }
+
+  if not paths.is_empty() { fail InTheWay { paths: paths.sorted() } }
+  pictures
+}
+
+// An editor doesn't wait for the folder's lock, so a picture may have changed since it was read.
+fn remove_picture(folder: Folder, picture: io.Entry) {
+  if folder.stat(picture.name) != picture.stat { fail folder.error(picture.name, :changed) }
+  folder.remove(picture.name, durable: false)
+}
+
+// For the same reason, this fails if something has taken the name.
+fn add_picture(folder: Folder, name: Str, take picture: Text) {
+  folder.save_new(name, seal.apply(name, picture), durable: false)
 }
 
 // Replaces the folder's pictures. The old ones all go first, since a diagram that's left over from
 // another plan would be sewn as if it were part of this one. Their removal is synced, or a power
 // cut could bring one back. The new ones aren't, because another run can make them again.
-pub fn save(folder: Path, region: Region, plan: Plan) {
-  io.make_folders(folder, durable: false)
-  _lock = io.lock("{folder}/")
-  for name in pictures_in(folder) { io.remove("{folder}/{name}", durable: false) }
-  io.sync(folder)
+pub fn save(path: Path, region: Region, plan: Plan) {
+  claim if fails InTheWay { Folder.remove never called and Folder.save_new never called }
+
+  io.make_folders(path, durable: false)
+  folder = Folder.open_to_edit(path)
+  _lock = folder.lock()
+  for picture in old_pictures(folder) { remove_picture(folder, picture) }
+  folder.sync()
 
   for index, journey in plan.journeys {
-    io.save("{folder}/{journey_name(index + 1)}", diagram.draw(index, journey), durable: false)
+    add_picture(folder, journey_name(index + 1), diagram.draw(index, journey))
   }
 
-  io.save("{folder}/{map_name}", overview.map(region, plan), durable: false)
-  io.save("{folder}/{pattern_name}", overview.pattern(region, plan), durable: false)
+  add_picture(folder, map_name, overview.map(region, plan))
+  add_picture(folder, pattern_name, overview.pattern(region, plan))
 }
 
 expect is_picture_name(each("pattern.svg", "map.svg", "journey-001.svg", "journey-1234.svg"))

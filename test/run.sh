@@ -13,6 +13,16 @@ grep -q 'no such file or folder' err
 
 "$PROGRAM" --help | grep -q usage
 
+# A copied and moved folder is still the program's own, but a pipe isn't, and mustn't hang the run.
+cp -r pictures copied
+mv copied moved
+"$PROGRAM" slope --shape oval:1x1 --out moved
+mkfifo moved/journey-007.svg
+code=0
+"$PROGRAM" slope --shape oval:1x1 --out moved 2> err || code=$?
+test "$code" = 2
+grep -q 'moved/journey-007.svg: .* move it or choose another folder' err
+
 # This is about as large as a tablecloth, and has half a million stitches in one part.
 printf '. . .\n / \\\n. . .\n \\ /\n. . .\n' > diamonds
 "$PROGRAM" diamonds --shape rectangle:1000x500 --out pictures > summary
