@@ -98,6 +98,34 @@ test "a wrong command line is explained" with scenarios {
   })
 }
 
+// A chart with a margin, and a square in two opposite corners of a rectangle of this size.
+fn corners_chart(width: Int, height: Int) -> Text {
+  "....\n..#{"\n".repeat(height - 1)}{" ".repeat(width + 1)}#...\n....\n"
+}
+
+test "a region of more than 500,000 squares is refused, and no folder is made" with scenarios {
+  with_tool(() => {
+    write_file("corners", corners_chart(1001, 500))
+    outcome = run_command("slope {each("--region corners", "--shape heart:4800x4200")} --out out")
+    expect outcome.exit_code == 2 and outcome.stdout == "" and outcome.stderr.contains("500,000")
+    expect not main_host().run_function(() => io.exists("out"))
+  })
+}
+
+test "a chart of 500,000 squares is accepted, and its margins don't count" with scenarios {
+  with_tool(() => {
+    write_file("corners", corners_chart(1000, 500))
+    expect run_command("slope --region corners --out out") == CommandResult {
+      stdout: """
+        2 stitches in 2 journeys, 0 parts dropped
+        Journey 1: 1 stitch, from hole (0,0)
+        Journey 2: 1 stitch, from hole (999,499)
+
+        """,
+    }
+  })
+}
+
 test "pictures that can't be saved end the run with 1" with scenarios {
   with_tool(() => {
     outcome = run_command("slope -s oval:4x4 -o corner")
