@@ -2,10 +2,14 @@
 import ./chart { Mistake, Row }
 import ./grid { Hole, Stitch }
 
+// The most that a region's width times its height may be.
+const max_squares = 500_000
+
 type Extent = Int where it >= 1
 
 pub type Region { pub readonly width: Extent, pub readonly height: Extent, filled: List<Bool> }
   claim @filled.size == @width * @height
+  claim @width * @height <= max_squares
 
 pub fn Region.has(self, square: Hole) -> Bool {
   claim result == @is_filled(square.x, square.y)
