@@ -12,7 +12,6 @@
 - **Should a huge diagram be cut into pages?** It's one file. Chromium opened one of 110,000
   stitches, but not one of 500,000 (220 MB) in three minutes. On a map with 320,000 dropped
   stitches, it drew them solid and not dotted.
-- **Should there be a size limit?** There's none, so a mistyped size can take all the memory.
 
 ## Rules that must always hold
 1. The back looks like the front: every stitch is sewn exactly once on each side, and no thread

@@ -32,8 +32,22 @@ To sew a journey, come up at the tail of each numbered arrow in turn, and go dow
 the last, cross the back to the hole where you began. A diagram grows with its part, so zoom in on a
 large one.
 
-The exit code is 2 for a mistake in the command or a chart, and 1 if the output can't be written. A
-million stitches take 6 to 11 seconds and 1.4 GB of memory.
+The exit code is 2 for a mistake in the command or a chart, and 1 if the output can't be written.
+
+### Large patterns
+
+A region's width times its height may be 500,000 squares at most, so 1000x500 is allowed and
+1001x500 isn't. For a shape that's the size given, and for a chart it's the smallest rectangle
+around the filled squares. A larger one is refused with exit code 2, before the folder is touched.
+
+The densest motif has all four sides and both diagonals of every square. At the limit, it took:
+
+| Shape | Stitches | Time | Memory | Pictures |
+|-|-|-|-|-|
+| rectangle:1000x500 | 2,001,500 | 9 seconds | 2.9 GB | 1.0 GB |
+| rectangle:1x500000 | 2,500,001 | 11 seconds | 3.9 GB | 1.4 GB |
+
+A sparse motif can take longer, since each journey is a file: 250,000 of them took 15 to 50 seconds.
 
 ### Your own files
 
@@ -66,7 +80,8 @@ centered on the region, and a stitch is kept if it crosses a filled square or ru
 **Proved,** from the charts to the numbers on a diagram:
 - A motif has just the stitches that its chart draws, and a region just the squares that its chart
   marks, less the margins. A chart is accepted just if it's drawn as above and has a stitch or a
-  square. A motif also has to be at least one square each way.
+  square. A motif also has to be at least one square each way, and a region within the size limit.
+- No region's width times its height is over 500,000, whether it's from a chart or a shape.
 - A rectangle, an oval or a diamond has just the squares whose centers are in it. Every shape, even
   a heart, is the same on the left and the right.
 - The pattern has just those stitches of the repeated motif that fit in the region.
@@ -95,6 +110,7 @@ rests on a check at run time: the needle still checks each route, but that's pro
 
 **Only tested:**
 - the command line, a heart's outline, and the wording and position of a chart's mistakes;
+- that a shape within the limit is accepted, and that a refusal is quick and leaves the folder alone;
 - which route is chosen, which passes count as side branches, and where the way home begins;
 - the printed list and its order, and all that's drawn in the pictures;
 - that the checksum shows an edit or a new name, and which files are in the way;

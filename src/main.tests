@@ -106,7 +106,8 @@ fn corners_chart(width: Int, height: Int) -> Text {
 test "a region of more than 500,000 squares is refused, and no folder is made" with scenarios {
   with_tool(() => {
     write_file("corners", corners_chart(1001, 500))
-    outcome = run_command("slope {each("--region corners", "--shape heart:4800x4200")} --out out")
+    area = each("--region corners", "--shape heart:4800x4200", "-s oval:99999999999999999999x2")
+    outcome = run_command("slope {area} --out out")
     expect outcome.exit_code == 2 and outcome.stdout == "" and outcome.stderr.contains("500,000")
     expect not main_host().run_function(() => io.exists("out"))
   })

@@ -4,8 +4,15 @@ import ./grid { Hole, Stitch }
 
 // The most that a region's width times its height may be.
 const max_squares = 500_000
+const limit_text: Text = "{max_squares.with_commas()} squares"
 
 type Extent = Int where it >= 1
+
+fn is_within_limit(width: Extent, height: Extent) -> Bool {
+  claim result == (width * height <= max_squares)
+
+  width <= max_squares / height  // Their product could overflow.
+}
 
 pub type Region { pub readonly width: Extent, pub readonly height: Extent, filled: List<Bool> }
   claim @filled.size == @width * @height
@@ -60,58 +67,65 @@ spec fn is_chart(rows: [Row]) -> Bool {
   }
 }
 
-// Returns the positions of the chart's # marks.
-fn marked_squares(rows: [Row]) -> List<Hole> {
+// A rectangle of a chart, from its top left square to its bottom right one.
+data Bounds { left: Size, top: Size, right: Size, bottom: Size }
+
+// This is the smallest rectangle around the chart's # marks.
+spec fn Bounds.are_around(self, rows: [Row]) -> Bool {
+  (every x: Int, y: Int {
+    if is_marked(rows, x, y) { @left <= x <= @right and @top <= y <= @bottom }
+  }) and @are_touched(rows)
+}
+
+// There's a # mark in line with each of the four edges.
+spec fn Bounds.are_touched(self, rows: [Row]) -> Bool {
+  (any y: Int { is_marked(rows, @left, y) })
+    and (any y: Int { is_marked(rows, @right, y) })
+    and (any x: Int { is_marked(rows, x, @top) })
+    and (any x: Int { is_marked(rows, x, @bottom) })
+}
+
+spec fn Bounds.area(self) -> Int { (@right - @left + 1) * (@bottom - @top + 1) }
+
+// Checks the chart's marks, and returns none if it has no #. This keeps nothing for each square,
+// since the region may yet be refused for its size.
+fn marked_bounds(rows: [Row]) -> Bounds? {
   claim succeeds == is_chart(rows)
   claim if succeeds {
-    every square: Hole { result.has(square) == is_marked(rows, square.x, square.y) }
+    match result {
+      some(bounds) => bounds.are_around(rows)
+      none => every x: Int, y: Int { not is_marked(rows, x, y) }
+    }
   }
 
-  var squares = List<Hole>()
+  var found: Bounds? = none
   for y, row in rows {
     for x, mark in row.marks {
-      invariant every s: Hole {
-        squares.has(s) == ((s.y < y or (s.y == y and s.x < x)) and is_marked(rows, s.x, s.y))
+      invariant if found is some(b) { b.are_touched(rows) and b.top <= b.bottom <= y }
+      invariant every i: Int, j: Int {
+        if (j < y or (j == y and i < x)) and is_marked(rows, i, j) {
+          found is some(b) and b.left <= i <= b.right and b.top <= j <= b.bottom
+        }
       }
 
       match mark {
-        '#' => squares.push(Hole { x, y })
+        '#' => {
+          prove is_marked(rows, x, y)
+          so_far = found else Bounds { left: x, top: y, right: x, bottom: y }
+          found = Bounds {
+            ..so_far,
+            left: min(so_far.left, x),
+            right: max(so_far.right, x),
+            bottom: y,
+          }
+        }
         '.' | ' ' => {}
         else => fail row.mistake(x, "expected # for a square to fill, or else . or a space")
       }
     }
   }
 
-  squares
-}
-
-// Returns the top left and the bottom right of the smallest rectangle that holds the squares.
-fn corners(squares: [Hole]) -> (Hole, Hole) {
-  require squares.size > 0
-  claim every s in squares {
-    result.0.x <= s.x <= result.1.x and result.0.y <= s.y <= result.1.y
-  }
-
-  claim squares.any(s => s.x == result.0.x) and squares.any(s => s.x == result.1.x)
-  claim squares.any(s => s.y == result.0.y) and squares.any(s => s.y == result.1.y)
-
-  var from = squares[0], to = squares[0]
-  for square in squares {
-    from = Hole { x: min(from.x, square.x), y: min(from.y, square.y) }
-    to = Hole { x: max(to.x, square.x), y: max(to.y, square.y) }
-  }
-
-  (from, to)
-}
-
-fn Region.fill(edit self, square: Hole) {
-  require 0 <= square.x < @width and 0 <= square.y < @height
-  claim @width == old @width and @height == old @height
-  claim every x: Int, y: Int {
-    @is_filled(x, y) == ((old self).is_filled(x, y) or (x == square.x and y == square.y))
-  }
-
-  @filled[square.y * @width + square.x] = true
+  found
 }
 
 // The region's squares are just the chart's # marks, counted from this corner of the chart.
@@ -132,30 +146,28 @@ spec fn Region.has_no_margin(self) -> Bool {
 // Reads a chart that has a # for each square to fill. Empty margins are cut off.
 pub fn parse(text: Str) -> Region {
   spec rows = chart.rows(text)
-  claim succeeds == (is_chart(rows) and any square: Hole { is_marked(rows, square.x, square.y) })
+  claim succeeds
+    == (is_chart(rows) and any b: Bounds { b.are_around(rows) and b.area() <= max_squares })
   claim if succeeds {
     any corner: Hole { result.matches(rows, corner) }
   }
 
   claim if succeeds { result.has_no_margin() }
 
-  squares = marked_squares(chart.rows(text))
-  if squares.is_empty() { fail Mistake.overall("the region has no # to fill") }
-
-  (from, to) = corners(squares)
-  width = to.x - from.x + 1
-  height = to.y - from.y + 1
-  var region = Region { width, height, filled: List.filled(width * height, false) }
-  for square in squares {
-    region.fill(Hole { x: square.x - from.x, y: square.y - from.y })
+  drawn = chart.rows(text)
+  bounds = marked_bounds(drawn) else fail Mistake.overall("the region has no # to fill")
+  width = bounds.right - bounds.left + 1
+  height = bounds.bottom - bounds.top + 1
+  if not is_within_limit(width, height) {
+    fail Mistake.overall("the region is {width}x{height}, but may have at most {limit_text}")
   }
 
-  prove every s in squares { region.is_filled(s.x - from.x, s.y - from.y) }
-  prove every x: Int, y: Int {
-    squares.has(Hole { x, y }) == region.is_filled(x - from.x, y - from.y)
-  }
+  filled = List.filled_by(width * height, index => {
+    drawn[bounds.top + index / width].marks.get(bounds.left + index % width) == '#'
+  })
 
-  prove region.matches(rows, from)
+  region = Region { width, height, filled }
+  prove region.matches(rows, Hole { x: bounds.left, y: bounds.top })
   region
 }
 
@@ -163,20 +175,21 @@ pub type Outline = rectangle | oval | diamond | heart
 
 // An outline stretched to a size in squares, written as in heart:40x36.
 pub data Shape { outline: Outline, width: Extent, height: Extent }
+  where is_within_limit(width, height)
 
 pub Shape is Shown {
   fn text(self) -> Text { "{@outline.name}:{@width}x{@height}" }
 }
 
 pub Shape is FromText {
-  misfit = "must be rectangle, oval, diamond or heart with a size, as in oval:40x30"
+  misfit = "must be rectangle, oval, diamond or heart with a size, as in oval:40x30, of at most {limit_text}"
 
   fn read(text: Str) -> Shape? {
     (name, some(size)) = text.cut(':') else return none
     (across, some(down)) = size.cut('x') else return none
     width = try Extent.of(try across.to_int())
     height = try Extent.of(try down.to_int())
-    _ = try Size.of(try width.checked_mul(height))  // No list could hold more squares.
+    if not is_within_limit(width, height) { return none }
     Shape { outline: try Outline.from_name(name), width, height }
   }
 }

@@ -42,6 +42,26 @@ test "a shape needs a known outline and a size that can exist" {
   expect Shape.read("oval:9999999999x9999999999") is none
 }
 
+test "a shape may have 500,000 squares, and no more" {
+  outline = each(Outline.all).name
+  for size in ["1000x500", "500x1000", "707x707", "1x500000", "500000x1"] {
+    expect Shape.read("{outline}:{size}") is not none
+  }
+
+  for size in ["1001x500", "1000x501", "708x707", "1x500001", "500001x1", "4294967296x4294967296"] {
+    expect Shape.read("{outline}:{size}") is none
+  }
+}
+
+test "a chart is measured by the rectangle around all of its squares" {
+  // No two of these squares are too far apart by themselves.
+  cross =
+    "{" ".repeat(500)}#{"\n".repeat(250)}#{" ".repeat(999)}#{"\n".repeat(249)}{" ".repeat(500)}#"
+  expect parse(cross) fails Mistake.overall(
+    "the region is 1001x500, but may have at most 500,000 squares"
+  )
+}
+
 test "a square holds its four sides and its two diagonals, and nothing else" {
   region = parse("#")
   var held = List<Text>()

@@ -23,6 +23,14 @@ code=0
 test "$code" = 2
 grep -q 'moved/journey-007.svg: .* move it or choose another folder' err
 
+# This chart of 2 MB describes a million million squares, which no machine has room for.
+{ printf '#'; yes '' | head -n 1000000; printf '%1000000s#\n' ''; } > corners
+code=0
+timeout 20 "$PROGRAM" slope --region corners --out unmade 2> err || code=$?
+test "$code" = 2
+grep -q '500,000' err
+test ! -e unmade
+
 # This is about as large as a tablecloth, and has half a million stitches in one part.
 printf '. . .\n / \\\n. . .\n \\ /\n. . .\n' > diamonds
 "$PROGRAM" diamonds --shape rectangle:1000x500 --out pictures > summary
