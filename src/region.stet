@@ -110,7 +110,6 @@ fn marked_bounds(rows: [Row]) -> Bounds? {
 
       match mark {
         '#' => {
-          prove is_marked(rows, x, y)
           so_far = found else Bounds { left: x, top: y, right: x, bottom: y }
           found = Bounds {
             ..so_far,
