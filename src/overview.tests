@@ -34,3 +34,15 @@ test "row 10,000 has its whole number on the map" {
   // The number ends here, and its five digits take 28 to 32 pixels, depending on the font.
   expect tag.split('\'').get(1)?.to_int() is some(end) and end >= 32
 }
+
+// Chromium draws a path solid if it would have over a million dots.
+test "a map's 360,600 dropped stitches are few enough to a path to be dotted" {
+  area = region.Shape { outline: :rectangle, width: 300, height: 300 }.region()
+  picture = map(area, plan.make(repeated(".-.\n|X|\n.-.", 300, 300), 1_000_000))
+  dropped = picture.cut_text("stroke-dasharray='1 5'>").1 else panic("nothing is dotted")
+  counts = dropped.cut_text("</g>").0.split_text("<path").map(path => path.count("M"))
+  expect counts.sum() == 360_600
+
+  // A diagonal is 37 pixels long, and has a dot every 6.
+  for count in counts { expect count * 37 / 6 <= 1_000_000 }
+}
