@@ -10,8 +10,7 @@
 - **Should the old pictures outlast a failed run?** They're removed first, so a full disk can leave
   none. Keeping them would take room for both sets.
 - **Should a huge diagram be cut into pages?** It's one file. Chromium opened one of 110,000
-  stitches, but not one of 500,000 (220 MB) in three minutes. On a map with 320,000 dropped
-  stitches, it drew them solid and not dotted.
+  stitches, but not one of 500,000 (220 MB) in three minutes.
 
 ## Rules that must always hold
 1. The back looks like the front: every stitch is sewn exactly once on each side, and no thread

@@ -121,3 +121,6 @@ test/follow.py runs the built program on 150 random region charts, 60 shapes and
 and compares what it prints and draws with a model of its own. It sews each diagram by its numbers,
 and reads its ring, dashes, colors and earlier stitches. It also reads the map's journeys, numbers
 and dotted parts, and checks that no number hides another and no row's number is cut off.
+
+test/dashes.py checks that no dotted path in the largest maps has over a million dots, past which
+Chromium would draw it solid.

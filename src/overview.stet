@@ -47,9 +47,8 @@ fn thread_color(index: Int) -> Str { thread_colors[index % thread_colors.size] }
 pub fn map(region: Region, plan: Plan) -> Text {
   // Journeys may start at neighboring holes, so a square has to be as wide as the longest number.
   swatch = swatch_for(region, max(26, svg.tag_width(plan.journeys.size)))
-  dropped = swatch.lines(plan.dropped.flat_map(part => part), "#77705f", 2)
   var pieces: List<Html> = [swatch.fabric(), shading(swatch, region), swatch.rulers()]
-  pieces.push("<g class='dropped' stroke-dasharray='1 5'>{dropped}</g>\n")
+  pieces.push(swatch.dotted_lines(plan.dropped.flat_map(part => part), "#77705f", 2))
   for index, journey in plan.journeys {
     pieces.push(swatch.lines(journey.part, thread_color(index), 2))
   }

@@ -8,6 +8,9 @@ pub type Swatch { from: Hole, to: Hole, pub readonly scale: Int, left_margin: In
 
 const margin = 44
 
+// Chromium draws a path solid if it would have more dots than this, so they're spread over several.
+const max_dots = 1_000_000
+
 pub fn Swatch.new(from: Hole, to: Hole, scale: Int) -> Swatch {
   // The rows are numbered on the left, where the usual margin has room for three digits.
   extra_digits = max("{to.y}".size - 3, 0)
@@ -36,10 +39,10 @@ pub fn Swatch.y(self, hole: Hole) -> Int { margin + (hole.y - @from.y) * @scale 
 
 // Draws the cloth and its holes.
 pub fn Swatch.fabric(self) -> Html {
-  var rows = ""
-  for y in @from.y..=@to.y {
-    // This ends a pixel late, so that the last dot is surely drawn.
-    rows.add("M{@left_margin} {@y(Hole { x: 0, y })}H{@x(@to) + 1}")
+  rows_per_path = max_dots / (@to.x - @from.x + 1)
+  var paths = List<Html>()
+  for first in @from.y..=@to.y by rows_per_path {
+    paths.push(@holes(first, min(first + rows_per_path - 1, @to.y)))
   }
 
   border = 18
@@ -47,6 +50,18 @@ pub fn Swatch.fabric(self) -> Html {
   top = margin - border
   """
     <rect x="{left}" y="{top}" width="{@x(@to) + border - left}" height="{@y(@to) + border - top}" rx="6" fill="#faf5e9"/>
+    {Html.join(paths)}
+    """
+}
+
+fn Swatch.holes(self, first_row: Int, last_row: Int) -> Html {
+  var rows = ""
+  for y in first_row..=last_row {
+    // This ends a pixel late, so that the last dot is surely drawn.
+    rows.add("M{@left_margin} {@y(Hole { x: 0, y })}H{@x(@to) + 1}")
+  }
+
+  """
     <path d="{rows}" stroke="#cfc3a6" stroke-width="3" stroke-dasharray="0 {@scale}"/>
 
     """
@@ -76,6 +91,17 @@ pub fn Swatch.lines(self, stitches: [Stitch], color: Str, width: Int) -> Html {
   }
 
   "<path class='stitches' d='{path}' stroke='{color}' stroke-width='{width}'/>\n"
+}
+
+// A patch this many squares each way has at most 16,384 stitches, with about ten dots to each.
+const patch_size = 64
+
+// Draws dropped stitches, with a path for each patch of fabric. Paths that each wandered over the
+// whole map could have few enough dots too, but Chromium takes minutes to draw those.
+pub fn Swatch.dotted_lines(self, stitches: [Stitch], color: Str, width: Int) -> Html {
+  patches = stitches.group_by(stitch => (stitch.first.x / patch_size, stitch.first.y / patch_size))
+  paths = patches.map((_, patch) => @lines(patch, color, width))
+  "<g class='dropped' stroke-dasharray='1 5'>{Html.join(paths)}</g>\n"
 }
 
 pub fn tag_width(number: Int) -> Int { 8 + 6 * "{number}".size }

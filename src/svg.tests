@@ -38,3 +38,12 @@ test "a ruler's numbers are on the page and off the cloth, however long they are
     expect width / 2.0 <= middle <= F64(swatch.width()) - width / 2.0
   }
 }
+
+test "each row of holes is drawn once, even if there are too many holes for one path" {
+  (right, bottom) = each((500_000, 1), (1, 500_000))
+  swatch = Swatch(Hole { x: 0, y: 0 }, Hole { x: right, y: bottom }, 16)
+  fabric = swatch.fabric().text()
+  rows = fabric.split_text("M{swatch.left_margin} ").list()[1..].map(row => row.cut('H').0.to_int())
+  expect fabric.count("<path") == 2 and rows.size == bottom + 1
+  for y, row in rows { expect row == 44 + 16 * y }
+}

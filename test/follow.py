@@ -244,8 +244,10 @@ def check_map(title, squares, journeys, dropped):
     check_layout(page, [group])
     check_tags_apart(group)
     assert read_shading(group) == squares
-    (dotted,) = group.findall(f"{SVG}g[@stroke-dasharray]/{SVG}path")
-    assert fabric.stitches(dotted) == Counter(s for part in dropped for s in part)
+    dotted = group.findall(f"{SVG}g[@stroke-dasharray]/{SVG}path")
+    assert sum(map(fabric.stitches, dotted), Counter()) == Counter(s for p in dropped for s in p)
+    dotted_colors = {path.get("stroke") for path in dotted}
+    assert len(dotted_colors) <= 1
 
     paths = group.findall(SVG + "path[@class='stitches']")
     tags = group.findall(SVG + "g[@stroke='none']")
@@ -255,7 +257,7 @@ def check_map(title, squares, journeys, dropped):
         number, at = read_tag(tag)
         assert number == index + 1 and fabric.hole(*at) == start, "a number isn't at its start"
         assert fabric.stitches(path) == Counter(part), "the map and a diagram differ"
-        assert tag[0].get("fill") == path.get("stroke") != dotted.get("stroke")
+        assert tag[0].get("fill") == path.get("stroke") not in dotted_colors
     colors = [path.get("stroke") for path in paths]
     assert all(a != b for a, b in zip(colors, colors[1:]))
 
@@ -358,6 +360,9 @@ check_shape([". .", "|", ". .", "", ". ."], "rectangle", 40, 50, None)
 
 # This is one part, with every stitch that there is room for.
 check_chart([".-.", "|X", ". ."], {(x, y) for x in range(100) for y in range(100)}, 1)
+
+# These dropped stitches are too many for one path.
+check_shape([".-.", "|X", ". ."], "rectangle", 100, 100, 1_000_000)
 
 # Five-digit numbers on diagonals that nothing crosses, each half a square from an upright's number.
 check_shape([".-.", "|/", ". ."], "rectangle", 70, 70, None)

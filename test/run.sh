@@ -31,6 +31,11 @@ test "$code" = 2
 grep -q '500,000' err
 test ! -e unmade
 
+printf '.-.\n|X|\n.-.\n' > full
+"$PROGRAM" full --shape rectangle:300x300 --min-stitches 1000000 --out pictures > summary
+printf '0 stitches in 0 journeys, 1 part dropped\nDropped: 360,600 stitches at (0,0)-(1,0)\n' |
+  cmp - summary
+
 # This is about as large as a tablecloth, and has half a million stitches in one part.
 printf '. . .\n / \\\n. . .\n \\ /\n. . .\n' > diamonds
 "$PROGRAM" diamonds --shape rectangle:1000x500 --out pictures > summary
