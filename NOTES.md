@@ -1,16 +1,7 @@
 # Notes
 
 ## Open questions
-- **Is a part always one thread, however long?** The spec gives each part a thread and doesn't
-  mention a thread's length, so a part is never split. A large one takes more thread than anyone
-  would cut at once: README's heart takes about 4 m on 14-count fabric. It could instead be split
-  at a chosen length.
-- **Do two diagonals that cross in a square touch?** Here they don't. The needle can only change
-  lines at a hole, so a lone cross is two parts, and `--min-stitches 2` drops both.
-- **Should the old pictures outlast a failed run?** They're removed first, so a full disk can leave
-  none. Keeping them would take room for both sets.
-- **Should a huge diagram be cut into pages?** It's one file. Chromium opened one of 110,000
-  stitches, but not one of 500,000 (220 MB) in three minutes.
+None.
 
 ## Rules that must always hold
 1. The back looks like the front: every stitch is sewn exactly once on each side, and no thread
@@ -27,6 +18,7 @@
 
 ## Other rules
 - A stitch joins two neighboring holes, straight or diagonally. A longer line is several stitches.
+- Diagonals that only cross don't join, so a lone cross is two parts.
 - Without `--min-stitches`, nothing is dropped. A plan with no journeys left still succeeds.
 - A region chart's empty margins are cut off, so its holes are counted from its filled squares.
 - A square is in a shape if its center is. A repeat that can't be centered exactly is half a square
@@ -41,7 +33,8 @@
 - Runs that share a folder take turns. If I edit a picture or take its name while a run is saving,
   the run stops with 1 and keeps my file. Only an edit in the instant between its last look at an
   old picture and that picture's removal goes unseen.
-- A run that's cut short may leave some of its pictures unwritten. A kill may also leave a hidden,
-  half-written file, which stays until that picture is saved again.
+- The old pictures are removed first, so a run that's cut short may leave only some pictures, or
+  none. A kill may also leave a hidden, half-written file, which stays until that picture is saved
+  again.
 - Squares and margins widen for long numbers, so that none hides another or runs off the page.
 - If memory runs out, the exit code is 102, unless the system kills the run first.

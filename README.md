@@ -36,6 +36,10 @@ The exit code is 2 for a mistake in the command or a chart, and 1 if the output 
 
 ### Large patterns
 
+A part is one thread however long it is, so a large one takes more thread than anyone cuts: the
+heart above takes about 4 m on 14-count fabric. Its diagram is one file, and a browser may not open
+a huge one. Chromium opened a diagram of 110,000 stitches, but not one of 500,000.
+
 A region's width times its height may be 500,000 squares at most, so 1000x500 is allowed and
 1001x500 isn't. For a shape that's the size given, and for a chart it's the smallest rectangle
 around the filled squares. A larger one is refused with exit code 2, before the folder is touched.
@@ -117,7 +121,7 @@ rests on a check at run time: the needle still checks each route, but that's pro
 - the rest of the folder's handling, including two runs at once, an edit during a run, a kill, a
   failing disk and a power cut.
 
-test/follow.py runs the built program on 150 random region charts, 60 shapes and four large patterns,
+test/follow.py runs the built program on 150 random region charts, 60 shapes and five large patterns,
 and compares what it prints and draws with a model of its own. It sews each diagram by its numbers,
 and reads its ring, dashes, colors and earlier stitches. It also reads the map's journeys, numbers
 and dotted parts, and checks that no number hides another and no row's number is cut off.
