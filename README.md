@@ -32,7 +32,8 @@ To sew a journey, come up at the tail of each numbered arrow in turn, and go dow
 the last, cross the back to the hole where you began. A diagram grows with its part, so zoom in on a
 large one.
 
-The exit code is 2 for a mistake in the command or a chart, and 1 if the output can't be written.
+The exit code is 2 for a mistake in the command or a chart, or a file in the way, and 1 if the output
+can't be written.
 
 ### Large patterns
 
@@ -101,7 +102,7 @@ centered on the region, and a stitch is kept if it crosses a filled square or ru
   what's "already sewn" on the way home is what the way out's arrows sewed.
 
 **Proved** of the folder:
-- A file is removed only after its checksum was found to match, and the only way that a run writes a
+- No name is removed unless the checksum test has passed for it, and the only way that a run writes a
   file is one that fails if the name is taken.
 - A run that's refused for a file in its way has removed nothing and saved nothing.
 
@@ -117,7 +118,8 @@ rests on a check at run time: the needle still checks each route, but that's pro
 - that a shape within the limit is accepted, and that a refusal is quick and leaves the folder alone;
 - which route is chosen, which passes count as side branches, and where the way home begins;
 - the printed list and its order, and all that's drawn in the pictures;
-- that the checksum shows an edit or a new name, and which files are in the way;
+- that the checksum test reads the right file and shows an edit or a new name, and which files are
+  in the way;
 - the rest of the folder's handling, including two runs at once, an edit during a run, a kill, a
   failing disk and a power cut.
 
