@@ -1,20 +1,26 @@
 # Notes
 
 ## Open questions
-None.
+- Does "thousands have commas" cover the numbers of pieces and journeys, as well as lengths? For
+  now a line reads "Journey 1200: …, piece 1,199 of 4,900": a journey's number stays as it is on the
+  map and in its file's name.
 
 ## Rules that must always hold
 1. The back looks like the front: every stitch is sewn exactly once on each side, and no thread
    lies anywhere else.
 2. The needle changes sides at every hole, never jumps, and comes home to where it started.
-3. Stitches that are joined share one thread, and stitches that aren't never do.
+3. Stitches that are joined share one thread, unless their part is too long for the thread that I
+   cut. Stitches that aren't joined never do.
 4. No stitch goes missing. Each is in one journey or in one listed dropped part, and a part is
-   dropped only if it has fewer stitches than I chose.
+   dropped only if the whole of it has fewer stitches than I chose. A piece is never dropped.
 5. The pattern is my motif, repeated over all of my region, and nothing sticks out of it.
 6. If I follow a diagram's numbers, I sew the pattern in the picture.
 7. No run ever removes or changes a file that I made or edited.
 8. A refused run leaves my folder just as it was.
 9. A folder never holds pictures from two different plans.
+10. No journey needs more thread than I said I'd cut, or more than its line says.
+11. Splitting never changes the finished work: the same stitches are sewn, once on each side.
+12. If I sew a part's pieces in order, each after the first starts on work that I've already done.
 
 ## Other rules
 - A stitch joins two neighboring holes, straight or diagonally. A longer line is several stitches.
@@ -23,8 +29,17 @@ None.
 - A region chart's empty margins are cut off, so its holes are counted from its filled squares.
 - A square is in a shape if its center is. A repeat that can't be centered exactly is half a square
   up or to the left.
-- Journeys and dropped parts are listed in the reading order of their top holes, the leftmost if
-  there are several. A journey may start at another hole.
+- Parts are listed in the reading order of their top holes, the leftmost if there are several, and a
+  part's pieces are numbered together. Its first piece starts at that hole. A part that isn't split
+  may start at another.
+- No two pieces that share a hole would fit one thread together, and a straight line takes the
+  fewest threads possible. Other parts may take more than the fewest. The same input always gives
+  the same split.
+- A split prefers full, compact patches. It leaves a thread partly unused sooner than cut off a
+  twig or leave a scrap for the end, but a small piece is still possible.
+- On the map, the numbers of journeys that start at one hole are stacked there, lowest on top.
+- A piece's diagram takes in up to one more square on each side, to show the earlier work that it
+  joins. It never shows later pieces or other parts.
 - A route prefers to go straight, and to take the shorter ways first at a fork. Neither is promised,
   nor are the fewest side branches: in a part with loops, a side branch can be longer than the rest
   of the main line. The same input always gives the same route.
