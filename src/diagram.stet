@@ -3,7 +3,6 @@ import markup
 import ./grid { Hole, Stitch }
 import ./guide { Arrow, Dash, Panel }
 import ./plan { Journey, Leg }
-import ./summary
 import ./svg { Swatch }
 
 table color(leg: Leg) -> Str {
@@ -95,8 +94,7 @@ fn key() -> Html {
     """
 }
 
-// `index` is the journey's position in the plan.
-pub fn draw(index: Int, journey: Journey) -> Text {
+pub fn draw(title: Str, journey: Journey) -> Text {
   swatch = Swatch.around(journey.part, scale_for(Set.of(journey.part), journey.part.size))
   panels = guide.of(journey)
   way_out = draw_panel(swatch, journey, panels.way_out)
@@ -108,8 +106,8 @@ pub fn draw(index: Int, journey: Journey) -> Text {
   is_stacked = swatch.width() > max(swatch.height() * 3 / 2, svg.text_width / 2)
   (home_x, home_y) = if is_stacked { (0, top + swatch.height() + 30) } else { (panel_width, top) }
 
-  title = summary.journey_line(index, journey)
-  svg.document(title, max(home_x + panel_width, svg.text_width), home_y + swatch.height(), [
+  width = max(home_x + panel_width, max(svg.text_width, svg.title_width(title)))
+  svg.document(title, width, home_y + swatch.height(), [
     svg.heading(32, 20, title),
     svg.caption(directions),
     key(),

@@ -1,4 +1,5 @@
 import ./samples { drawn, repeated, subsets }
+import ./summary
 
 // Lists what a piece of a diagram shows on one side: each line, with its number if it has one.
 fn lines_in(piece: Str, side: Str) -> List<Text> {
@@ -9,7 +10,8 @@ fn lines_in(piece: Str, side: Str) -> List<Text> {
 }
 
 test "the front is numbered in order, with the side branch in the first panel" {
-  picture = draw(0, Journey(drawn(". . . . .\n    |\n.-.-.-.-.\n\n. . . . .").keys()))
+  journey = Journey(drawn(". . . . .\n    |\n.-.-.-.-.\n\n. . . . .").keys())
+  picture = draw(summary.journey_line(0, journey, none), journey)
   (way_out, some(way_home)) = picture.cut_text("The way home") else panic("there's one panel")
   expect picture.contains("<title>Journey 1: 5 stitches, from hole (0,1)</title>")
   expect lines_in(way_out, "front") == ["1: M44 92L92 92", "2: M140 92L140 44", "3: M140 92L188 92"]
@@ -33,7 +35,7 @@ fn check_tags_apart(piece: Str) {
 
 test "no number hides another, even where every stitch is there" {
   size = each(1, 4, 9)
-  picture = draw(0, Journey(repeated(".-.\n|X\n. .", size, size).keys()))
+  picture = draw("Journey 1", Journey(repeated(".-.\n|X\n. .", size, size).keys()))
   for piece in picture.split_text("The way home") { check_tags_apart(piece) }
 }
 

@@ -34,6 +34,8 @@ pub data Stitch { first: Hole, slant: Slant }
 
 pub fn Stitch.last(self) -> Hole { @first.moved(@slant.dx, @slant.dy) }
 
+pub fn Stitch.is_diagonal(self) -> Bool { @slant is :down_right | :down_left }
+
 pub Stitch is Shown {
   fn text(self) -> Text { "{@first}-{@last()}" }
 }

@@ -10,6 +10,7 @@ import ./plan
 import ./region { Region, Shape }
 import ./seal
 import ./summary
+import ./thread { Count, Gauge, Spare }
 
 // A file is removed only after its seal was found intact, and nothing can write over one.
 claim before io.Folder.remove(_, name, _) { seal.is_intact(name, _) returned true }
@@ -24,6 +25,8 @@ claim never uses files except [
   io.Folder.save_new,
 ]
 
+const default_spare = 15
+
 type StitchCount = Int where it >= 0, "can't be negative"
 
 // Repeats a line motif over a region, and plans reversible needle routes for it.
@@ -32,14 +35,20 @@ data Options {
   shape: Shape?,                  // fill a rectangle, oval, diamond or heart, sized in squares
   region: cli.File?,              // or fill the squares that this chart marks with #
   min_stitches: StitchCount = 1,  // drop the parts that have fewer stitches than this
+  count: Count?,                  // give lengths for fabric with this many squares to the inch
+  spare: Spare?,                  // allow this for each thread's ends and needle (15 by default)
   out: cli.File,                  // the folder for the pictures
-} where (shape is none) != (region is none), "give either --shape or --region"
+}
+  where (shape is none) != (region is none), "give either --shape or --region",
+    spare is none or count is not none, "--spare needs --count"
 
 Options is cli.Cli {
   motif as "MOTIF",
   shape as "-s --shape NAME:WxH",
   region as "-r --region FILE",
   min_stitches as "-m --min-stitches N",
+  count as "--count N",
+  spare as "--spare CM",
   out as "-o --out FOLDER"
 }
 
@@ -55,12 +64,17 @@ fn chosen_region(options: Options) -> Region {
   read_chart(options.region else panic("Options has a shape or a region"), region.parse)
 }
 
+fn chosen_gauge(options: Options) -> Gauge? {
+  Gauge { count: try options.count, spare: options.spare else default_spare }
+}
+
 fn run(options: Options) {
+  gauge = chosen_gauge(options)
   repeat = read_chart(options.motif, motif.parse)
   area = chosen_region(options)
   planned = plan.make(pattern.fill(repeat, area), options.min_stitches)
-  output.save(options.out.path(), area, planned)
-  io.write_stdout(summary.text(planned))
+  output.save(options.out.path(), area, planned, gauge)
+  io.write_stdout(summary.text(planned, gauge))
 }
 
 fn report(exit_code: u8, message: Str) -> u8 {

@@ -6,6 +6,8 @@ import server/scenarios {
 }
 import sim
 
+const vine: [u8] = embed "../examples/vine.motif"
+
 fn with_tool(scene: fn()) {
   files: List<(Str, [u8])> = [
     ("slope", ". .\n \\\n. .\n"),
@@ -90,11 +92,43 @@ test "a wrong command line is explained" with scenarios {
     ("slope -s oval:4x4 -r corner -o out", "give either --shape or --region"),
     ("slope -s oval:4x4 -m -1 -o out", "can't be negative"),
     ("slope -s oval:0x4 -o out", "as in oval:40x30"),
+    ("slope -s oval:4x4 --count 0 -o out", "from 1 to 100"),
+    ("slope -s oval:4x4 --count 101 -o out", "from 1 to 100"),
+    ("slope -s oval:4x4 --count 14.5 -o out", "--count"),
+    ("slope -s oval:4x4 --count 14 --spare -1 -o out", "from 0 to 100"),
+    ("slope -s oval:4x4 --count 14 --spare 101 -o out", "from 0 to 100"),
+    ("slope -s oval:4x4 --spare 15 -o out", "--spare needs --count"),
   )
 
   with_tool(() => {
     outcome = run_command(arguments)
     expect outcome.exit_code == 2 and outcome.stderr.contains(message)
+  })
+}
+
+test "with --count, each journey has a length, and they're added up" with scenarios {
+  with_tool(() => {
+    write_file("vine", vine)
+    expect run_command("vine --shape rectangle:16x6 --count 14 --out out") == CommandResult {
+      stdout: """
+        48 stitches in 1 journey, 0 parts dropped
+        Thread: 38 cm
+        Journey 1: 48 stitches, from hole (2,0), 38 cm
+
+        """,
+    }
+
+    expect saved("out/journey-001.svg").contains(">Journey 1: 48 stitches, from hole (2,0), 38 cm<")
+    expect run_command("slope -s rectangle:150x150 -m 149 --count 1 --spare 0 -o out").stdout
+        .lines()[1..4]
+      == [
+        "Thread: 3,220 cm",
+        "Journey 1: 150 stitches, from hole (0,0), 1,078 cm",
+        "Journey 2: 149 stitches, from hole (1,0), 1,071 cm",
+      ]
+
+    expect run_command("slope -s oval:1x1 -m 2 --count 100 --spare 100 -o out").stdout.lines()[1]
+      == "Thread: 0 cm"
   })
 }
 

@@ -5,6 +5,8 @@ import ./overview
 import ./plan { Plan }
 import ./region { Region }
 import ./seal
+import ./summary
+import ./thread { Gauge }
 
 const pattern_name = "pattern.svg"
 const map_name = "map.svg"
@@ -65,7 +67,7 @@ fn add_picture(folder: Folder, name: Str, take picture: Text) {
 // Replaces the folder's pictures. The old ones all go first, since a diagram that's left over from
 // another plan would be sewn as if it were part of this one. Their removal is synced, or a power
 // cut could bring one back. The new ones aren't, because another run can make them again.
-pub fn save(path: Path, region: Region, plan: Plan) {
+pub fn save(path: Path, region: Region, plan: Plan, gauge: Gauge?) {
   claim if fails InTheWay { Folder.remove never called and Folder.save_new never called }
 
   io.make_folders(path, durable: false)
@@ -75,7 +77,8 @@ pub fn save(path: Path, region: Region, plan: Plan) {
   folder.sync()
 
   for index, journey in plan.journeys {
-    add_picture(folder, journey_name(index + 1), diagram.draw(index, journey))
+    title = summary.journey_line(index, journey, gauge)
+    add_picture(folder, journey_name(index + 1), diagram.draw(title, journey))
   }
 
   add_picture(folder, map_name, overview.map(region, plan))

@@ -118,6 +118,10 @@ pub fn tag(x: Int, y: Int, number: Int, color: Str) -> Html {
 // A picture with words above it has to be at least this wide.
 pub const text_width = 680
 
+// The page that a title needs. In DejaVu Sans, the widest of the usual fonts, a journey's line
+// takes under 12 pixels to a character.
+pub fn title_width(title: Str) -> Int { 26 + 12 * title.size }
+
 pub fn heading(baseline: Int, size: Int, words: Str) -> Html {
   "<text x='26' y='{baseline}' font-size='{size}' font-weight='bold'>{words}</text>\n"
 }
