@@ -151,6 +151,7 @@ pub fn sew(part: [Stitch], route: [Move]) -> List<Pass> {
   claim every s: Stitch, side: Side { layers(result, s, side) == Int(part.has(s)) }
   claim is_one_thread(result) and has_no_jump(result) and comes_home(result)
   claim comes_in_pairs(result) and goes_out_and_back(result)
+  claim result[0].from == route[0].from
 
   start = (route.first() else panic("the route is empty")).from
   var needle = Needle { start, at: start, passes: [], gaps: [] }, unsewn = Set.of(part)

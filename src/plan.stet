@@ -11,13 +11,17 @@ pub type Journey { pub readonly part: Part, pub readonly passes: List<Pass> }
   claim needle.comes_home(@passes) and needle.comes_in_pairs(@passes)
   claim needle.goes_out_and_back(@passes)
 
-pub fn Journey.new(take part: Part) -> Journey {
+// The journey starts at `from`, which is an end of the first stitch, or else wherever suits it
+// best.
+pub fn Journey.new(take part: Part, from: Hole? = none) -> Journey {
   proved require parts.is_connected(part) and every s in part { s.is_in_range() }
+  proved require if from is some(hole) { part[0].touches(hole.x, hole.y) }
   claim result.part == old part
+  claim if from is some(hole) { result.start() == hole }
   claim never panics
   claim terminates
 
-  passes = needle.sew(part, route.choose(part))
+  passes = needle.sew(part, route.choose(part, from))
   Journey { part, passes }
 }
 

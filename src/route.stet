@@ -1,8 +1,9 @@
 // Chooses the order in which to begin a part's stitches.
 //
 // The part is first unfolded into a tree, by cutting its loops open. The longest line through that
-// tree becomes the main line, and all else hangs from it as side branches. The choices here only
-// make a route more or less pleasant to sew. The proof that it's complete doesn't depend on them.
+// tree becomes the main line, or the longest from the start if that's given, and all else hangs
+// from it as side branches. The choices here only make a route more or less pleasant to sew. The
+// proof that it's complete doesn't depend on them.
 part route_proofs
 
 import ./grid { Hole, Stitch }
@@ -49,18 +50,19 @@ fn add_stop(edit stops: List<Stop>, here: Int, hole: Hole) {
 }
 
 // Follows stitches for as long as it can, and then backs up to a hole that has more.
-fn unfold(part: [Stitch]) -> List<Stop> {
+fn unfold(part: [Stitch], from: Hole) -> List<Stop> {
   proved require parts.is_connected(part) and every s in part { s.is_in_range() }
-  claim is_tree(result)
+  proved require part[0].touches(from.x, from.y)
+  claim is_tree(result) and result[0].hole == from
   claim every s: Stitch { links_along(result, s) == Int(part.has(s)) }
   claim never panics
   claim terminates
 
   var unused = Set.of(part), trail: List<Int> = [0]
-  var stops: List<Stop> = [Stop { hole: part[0].first, neighbors: [] }]
+  var stops: List<Stop> = [Stop { hole: from, neighbors: [] }]
 
   // A hole that has been reached stays on the trail for as long as it has an unused stitch.
-  spec var reached = SpecSet<Hole>().with_key(part[0].first)
+  spec var reached = SpecSet<Hole>().with_key(from)
   while trail.last() is some(here) {
     invariant is_tree(stops)
     invariant every stop in trail { 0 <= stop < stops.size }
@@ -70,7 +72,7 @@ fn unfold(part: [Stitch]) -> List<Stop> {
       links_along(stops, s) + Int(unused.has(s)) == Int(part.has(s))
     }
 
-    invariant reached.has(part[0].first)
+    invariant reached.has(from) and stops[0].hole == from
     invariant every s in part {
       unused.has(s) or (reached.has(s.first) and reached.has(s.last()))
     }
@@ -200,16 +202,19 @@ fn longest_first(stops: [Stop], link: Link, reach: [Int]) -> List<Link> {
 }
 
 // Returns a move for each stitch of a connected part. At a fork, the shorter ways are taken first,
-// so they're the side branches, and the longest carries the line on.
-pub fn choose(part: [Stitch]) -> List<Move> {
+// so they're the side branches, and the longest carries the line on. The route starts at `from`, if
+// that's given.
+pub fn choose(part: [Stitch], from: Hole? = none) -> List<Move> {
   require part.size > 0
   proved require parts.is_connected(part) and every s in part { s.is_in_range() }
+  proved require if from is some(hole) { part[0].touches(hole.x, hole.y) }
   claim needle.is_route_for(part, result)
+  claim if from is some(hole) { result[0].from == hole }
   claim never panics
   claim terminates
 
-  stops = unfold(part)
-  start = best_start(stops)
+  stops = unfold(part, from else part[0].first)
+  start = if from is none { best_start(stops) } else { 0 }
   reach = reaches(stops, start)
   var moves = List<Move>(), waiting: List<Link> = [Link { stop: start, parent: start }]
 
@@ -225,6 +230,7 @@ pub fn choose(part: [Stitch]) -> List<Move> {
     invariant seen[start] or (moves.size == 0 and waiting == [Link { stop: start, parent: start }])
     invariant are_on_trail(stops, waiting, forks, trail)
     invariant needle.can_follow(moves)
+    invariant moves.size == 0 or moves[0].from == stops[start].hole
     invariant every move in moves { move.from.is_next_to(move.to) }
     invariant every s: Stitch {
       needle.times_begun(moves, s) == seen_along(stops, start, seen, s)

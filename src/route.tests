@@ -25,8 +25,9 @@ test "a figure of eight needs no side branch" {
 }
 
 // Follows the route with a needle of its own, which starts on the front and flips at each hole.
-fn check_sews(part: [Stitch]) {
-  passes = needle.sew(part, choose(part))
+fn check_sews(part: [Stitch], from: Hole? = none) {
+  passes = needle.sew(part, choose(part, from))
+  expect from is none or passes[0].from == from
   var front = Set<Stitch>(), back = Set<Stitch>(), at = passes[0].from
   for index, pass in passes {
     stitch = at.stitches().first_where(s => Set.of([s.first, s.last()]) == Set.of([at, pass.to]))
@@ -41,6 +42,13 @@ fn check_sews(part: [Stitch]) {
 
 test "any part can be sewn" (samples: List<Sample>) {
   for part in parts.find(scattered(samples)) { check_sews(part) }
+}
+
+test "any part can be sewn from either end of its first stitch" (samples: List<Sample>) {
+  for part in parts.find(scattered(samples)) {
+    check_sews(part, part[0].first)
+    check_sews(part, part[0].last())
+  }
 }
 
 test "every part that fits in two squares can be sewn" {
