@@ -1,8 +1,9 @@
 // How much thread stitches take. Lengths are in centimeters, and are worked out in whole numbers.
-import ./grid { Stitch }
+import ./grid { Hole, Stitch }
 
 pub type Count = Int where 1 <= it <= 100, "has to be from 1 to 100"
 pub type Spare = Int where 0 <= it <= 100, "has to be from 0 to 100"
+pub type Cut = Int where 1 <= it <= 10_000, "has to be from 1 to 10,000"
 
 // The fabric has `count` squares to the inch, and each thread needs `spare` for its ends.
 pub data Gauge { count: Count, spare: Spare }
@@ -75,4 +76,57 @@ fn root_rounded_up(square: Int) -> Int {
 
   root = square.isqrt()
   if root * root == square { root } else { root + 1 }
+}
+
+// The longest thread that the stitcher will cut. Any one stitch fits it.
+pub type Thread { pub readonly gauge: Gauge, pub readonly cm: Cut }
+  claim @gauge.covers(@cm, 0, 1) and @gauge.covers(@cm, 1, 0)
+
+pub data TooShort { shortest: Int }
+
+pub fn Thread.new(gauge: Gauge, cm: Cut) -> Thread {
+  claim succeeds == gauge.covers(cm, 0, 1)
+  claim if succeeds { result.gauge == gauge and result.cm == cm }
+
+  shortest = gauge.length([Stitch { first: Hole { x: 0, y: 0 }, slant: :down_right }])
+  proof longer_covers_too(gauge, cm, shortest - 1, 0, 1)
+  proof longer_covers_too(gauge, shortest, cm, 0, 1)
+  if cm < shortest { fail TooShort { shortest } }
+  Thread { gauge, cm }
+}
+
+// So a length that's enough, when a centimeter less isn't, is the shortest that is.
+proof fn longer_covers_too(gauge: Gauge, cm: Int, longer: Int, straight: Int, diagonal: Int) {
+  claim if cm <= longer and gauge.covers(cm, straight, diagonal) {
+    gauge.covers(longer, straight, diagonal)
+  }
+}
+
+pub spec fn Thread.is_enough(self, stitches: [Stitch]) -> Bool { @gauge.is_enough(@cm, stitches) }
+
+// Adds up two tallies, or returns none if they don't fit the thread together.
+pub fn Thread.add(self, one: Tally, other: Tally) -> Tally? {
+  claim never panics
+  claim (result is not none)
+    == @gauge.covers(@cm, one.straight + other.straight, one.diagonal + other.diagonal)
+  claim if result is some(sum) {
+    sum.straight == one.straight + other.straight and sum.diagonal == one.diagonal + other.diagonal
+  }
+
+  straight = one.straight + other.straight
+  diagonal = one.diagonal + other.diagonal
+  left = @gauge.units_per_cm() * (@cm - @gauge.spare) - i128(straight) * units_per_stitch
+  side = i128(diagonal) * units_per_stitch
+  prove @gauge.covers(@cm, straight, diagonal) == (left >= 0 and left * left >= 2 * side * side)
+  prove if side > left >= 0 { side * side > left * left }
+
+  // The first test keeps the squares from overflowing.
+  if side > left or 2 * side * side > left * left { return none }
+  Tally { straight, diagonal }
+}
+
+pub fn Thread.fits(self, stitches: [Stitch]) -> Bool {
+  claim result == @is_enough(stitches)
+
+  @add(Tally {}, Tally.of(stitches)) is not none
 }

@@ -1,4 +1,4 @@
-import ./grid { Hole, Slant }
+import ./grid { Slant }
 
 fn some_stitches(straight: Int, diagonal: Int) -> List<Stitch> {
   first = Hole { x: 0, y: 0 }
@@ -30,4 +30,22 @@ test "a length is less than a centimeter over what floats make it" (
 
 test "the most stitches that a region can hold have a length" {
   expect Gauge { count: 1, spare: 100 }.length(some_stitches(1_500_001, 1_000_000)) == 14_804_310
+}
+
+test "stitches fit a thread of just their length, and no shorter" (
+  gauge: Gauge,
+  straight: u8,
+  diagonal: u8,
+) {
+  stitches = some_stitches(straight, Int(diagonal) + 1)
+  cm = gauge.length(stitches)
+  expect Thread(gauge, cm).fits(stitches)
+  shorter = Cut.of(cm - 1) else return
+  expect not (Thread(gauge, shorter).fits(stitches) catch TooShort(_) { false })
+}
+
+test "a thread has to be long enough for one diagonal stitch" {
+  expect Thread(Gauge { count: 6, spare: 15 }, 16) fails TooShort { shortest: 17 }
+  expect Thread(Gauge { count: 1, spare: 100 }, 1) fails TooShort { shortest: 108 }
+  expect Thread(Gauge { count: 100, spare: 0 }, 1).fits(some_stitches(19, 0))
 }
