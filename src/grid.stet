@@ -34,6 +34,11 @@ pub data Stitch { first: Hole, slant: Slant }
 
 pub fn Stitch.last(self) -> Hole { @first.moved(@slant.dx, @slant.dy) }
 
+// `hole` is one of the stitch's ends.
+pub fn Stitch.other_end(self, hole: Hole) -> Hole {
+  if @first == hole { @last() } else { @first }
+}
+
 pub fn Stitch.is_diagonal(self) -> Bool { @slant is :down_right | :down_left }
 
 pub Stitch is Shown {

@@ -27,7 +27,7 @@ fn straightest(unused: Set<Stitch>, hole: Hole, came_from: Hole) -> (Stitch, Hol
   heading = F64(hole.y - came_from.y).atan2(F64(hole.x - came_from.x))
   hole.stitches()
     .filter(stitch => unused.has(stitch))
-    .map(stitch => (stitch, if stitch.first == hole { stitch.last() } else { stitch.first }))
+    .map(stitch => (stitch, stitch.other_end(hole)))
     .min_by(((_, next)) => -(F64(next.y - hole.y).atan2(F64(next.x - hole.x)) - heading).cos())
 }
 
