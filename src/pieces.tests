@@ -1,0 +1,78 @@
+import ./motif
+import ./pattern
+import ./region { Shape }
+import ./samples { Sample, Spool, holding, repeated, scattered }
+import ./thread { Gauge }
+
+fn holes_of(stitches: [Stitch]) -> Set<Hole> {
+  Set.of(stitches.map(stitch => stitch.first) + stitches.map(stitch => stitch.last()))
+}
+
+// Checks the rules that every split has to keep, by lengths and not by `Thread.add`.
+fn check_split(part: [Stitch], thread: Thread) {
+  pieces = split(part, thread)
+  sewn = pieces.flat_map(piece => piece.stitches)
+  expect sewn.size == part.size and Set.of(sewn) == Set.of(part)
+  expect not holes_of(part).any(hole => hole.is_before(pieces[0].start))
+
+  holes = pieces.map(piece => holes_of(piece.stitches))
+  for j, piece in pieces {
+    expect thread.gauge.length(piece.stitches) <= thread.cm
+    expect parts.find(Set.of(piece.stitches)).size == 1 and holes[j].has(piece.start)
+    expect j == 0 or holes[..j].any(earlier => earlier.has(piece.start))
+    for i in 0..j {
+      if holes[i].has_any(holes[j]) {
+        expect thread.gauge.length(pieces[i].stitches + piece.stitches) > thread.cm
+      }
+    }
+  }
+}
+
+test "any part's pieces fit, start on earlier work and couldn't share a thread" (
+  samples: List<Sample>,
+  spool: Spool,
+) {
+  for part in parts.find(scattered(samples)) { check_split(part, spool.thread()) }
+}
+
+const lattice: Str = embed "../examples/lattice.motif"
+const vine: Str = embed "../examples/vine.motif"
+
+test "so do those of dense, open and branching patterns" {
+  chart = each(lattice, vine, ".-.\n|X\n. .", ".-. .\n|\n. .-.")
+  for part in parts.find(repeated(chart, 17, 12)) {
+    for room in [2, 3, 7, 20, 60] { check_split(part, holding(room)) }
+  }
+}
+
+test "a straight line takes the fewest threads" {
+  (chart, across, down) = each((".-.\n\n. .", 1, 0), (". .\n|\n. .", 0, 1), (". .\n /\n. .", 1, 1))
+  for size in 1..=40 {
+    found = parts.find(repeated(chart, max(size * across, 1), max(size * down, 1)))
+    line = found.first_where(part => part.size == size) else panic("there's a line that long")
+    for room in 2..=12 {
+      most = List.filled_by(size, i => i + 1).count(n => holding(room).fits(line[..n]))
+      expect split(line, holding(room)).size == size.ceil_div(most)
+    }
+  }
+}
+
+test "one stitch too many isn't left as a scrap" {
+  line = parts.find(repeated(".-.\n\n. .", 41, 1))[0]
+  expect split(line, holding(40)).map(piece => piece.stitches.size) == [11, 30]
+}
+
+test "the heart's pieces are few, full and compact" {
+  area = Shape { outline: :heart, width: 48, height: 42 }.region()
+  heart = parts.find(pattern.fill(motif.parse(lattice), area))[0]
+  thread = Thread(Gauge { count: 14, spare: 15 }, 50)
+  check_split(heart, thread)
+
+  pieces = split(heart, thread)
+  expect heart.size == 991 and pieces.size <= 15
+  for piece in pieces {
+    holes = holes_of(piece.stitches)
+    expect piece.stitches.size >= 20
+    expect holes.all(a => holes.all(b => a.x - b.x <= 22 and a.y - b.y <= 22))
+  }
+}
