@@ -11,7 +11,8 @@ fn lines_in(piece: Str, side: Str) -> List<Text> {
 
 test "the front is numbered in order, with the side branch in the first panel" {
   journey = Journey(drawn(". . . . .\n    |\n.-.-.-.-.\n\n. . . . .").keys())
-  picture = draw(summary.journey_line(0, journey, none), journey)
+  entry = plan.Entry { number: 1, piece: 1, pieces: 1, journey }
+  picture = draw(summary.journey_line(entry, none), journey)
   (way_out, some(way_home)) = picture.cut_text("The way home") else panic("there's one panel")
   expect picture.contains("<title>Journey 1: 5 stitches, from hole (0,1)</title>")
   expect lines_in(way_out, "front") == ["1: M44 92L92 92", "2: M140 92L140 44", "3: M140 92L188 92"]

@@ -10,7 +10,7 @@ import ./plan
 import ./region { Region, Shape }
 import ./seal
 import ./summary
-import ./thread { Count, Gauge, Spare }
+import ./thread { Count, Cut, Gauge, Spare, Thread }
 
 // A file is removed only after its seal was found intact, and nothing can write over one.
 claim before io.Folder.remove(_, name, _) { seal.is_intact(name, _) returned true }
@@ -36,10 +36,12 @@ data Options {
   region: cli.File?,              // or fill the squares that this chart marks with #
   min_stitches: StitchCount = 1,  // drop the parts that have fewer stitches than this
   count: Count?,                  // give lengths for fabric with this many squares to the inch
+  thread: Cut?,                   // split the parts that need a longer thread than this
   spare: Spare?,                  // allow this for each thread's ends and needle (15 by default)
   out: cli.File,                  // the folder for the pictures
 }
   where (shape is none) != (region is none), "give either --shape or --region",
+    thread is none or count is not none, "--thread needs --count",
     spare is none or count is not none, "--spare needs --count"
 
 Options is cli.Cli {
@@ -48,6 +50,7 @@ Options is cli.Cli {
   region as "-r --region FILE",
   min_stitches as "-m --min-stitches N",
   count as "--count N",
+  thread as "--thread CM",
   spare as "--spare CM",
   out as "-o --out FOLDER"
 }
@@ -68,11 +71,20 @@ fn chosen_gauge(options: Options) -> Gauge? {
   Gauge { count: try options.count, spare: options.spare else default_spare }
 }
 
+fn chosen_thread(options: Options) -> Thread? {
+  Thread(try chosen_gauge(options), try options.thread) catch short {
+    fail BadInput {
+      message: "--thread is too short for one diagonal stitch, which takes {short.shortest} cm",
+    }
+  }
+}
+
 fn run(options: Options) {
   gauge = chosen_gauge(options)
+  cut = chosen_thread(options)
   repeat = read_chart(options.motif, motif.parse)
   area = chosen_region(options)
-  planned = plan.make(pattern.fill(repeat, area), options.min_stitches)
+  planned = plan.make(pattern.fill(repeat, area), options.min_stitches, cut)
   output.save(options.out.path(), area, planned, gauge)
   io.write_stdout(summary.text(planned, gauge))
 }

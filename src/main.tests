@@ -98,6 +98,9 @@ test "a wrong command line is explained" with scenarios {
     ("slope -s oval:4x4 --count 14 --spare -1 -o out", "from 0 to 100"),
     ("slope -s oval:4x4 --count 14 --spare 101 -o out", "from 0 to 100"),
     ("slope -s oval:4x4 --spare 15 -o out", "--spare needs --count"),
+    ("slope -s oval:4x4 --thread 50 -o out", "--thread needs --count"),
+    ("slope -s oval:4x4 --count 14 --thread 0 -o out", "from 1 to 10,000"),
+    ("slope -s oval:4x4 --count 14 --thread 10001 -o out", "from 1 to 10,000"),
   )
 
   with_tool(() => {
@@ -129,6 +132,103 @@ test "with --count, each journey has a length, and they're added up" with scenar
 
     expect run_command("slope -s oval:1x1 -m 2 --count 100 --spare 100 -o out").stdout.lines()[1]
       == "Thread: 0 cm"
+  })
+}
+
+const line_chart = ". .\n\n.-.\n\n. .\n"
+
+test "a thread that's too short for a diagonal is refused, whatever the motif" with scenarios {
+  with_tool(() => {
+    write_file("line", line_chart)
+    expect run_command("line --shape rectangle:4x2 --count 6 --thread 16 --out out")
+      == refusal("--thread is too short for one diagonal stitch, which takes 17 cm")
+    expect not main_host().run_function(() => io.exists("out"))
+    expect run_command(
+      "line -s rectangle:4x2 --count 6 --thread {each(17, 10_000)} -o out"
+    ).exit_code == 0
+  })
+}
+
+test "a line is split into threads that it fills exactly" with scenarios {
+  with_tool(() => {
+    write_file("line", line_chart)
+    expect run_command("line -s rectangle:700x2 --count 14 --thread 127 --spare 0 -o out")
+      == CommandResult {
+        stdout: """
+          700 stitches in 2 journeys, 0 parts dropped
+          Thread: 254 cm
+          Journey 1: 350 stitches, from hole (0,1), 127 cm, piece 1 of 2
+          Journey 2: 350 stitches, from hole (350,1), 127 cm, piece 2 of 2
+
+          """,
+      }
+  })
+}
+
+test "--min-stitches judges whole parts" with scenarios {
+  with_tool(() => {
+    expect run_command("slope -s rectangle:4x4 -m 4 --count 5 --thread 18 -o out")
+      == CommandResult {
+        stdout: """
+          4 stitches in 2 journeys, 6 parts dropped
+          Thread: 36 cm
+          Journey 1: 2 stitches, from hole (0,0), 18 cm, piece 1 of 2
+          Journey 2: 2 stitches, from hole (2,2), 18 cm, piece 2 of 2
+          Dropped: 3 stitches at (1,0)-(2,1)
+          Dropped: 2 stitches at (2,0)-(3,1)
+          Dropped: 1 stitch at (3,0)-(4,1)
+          Dropped: 3 stitches at (0,1)-(1,2)
+          Dropped: 2 stitches at (0,2)-(1,3)
+          Dropped: 1 stitch at (0,3)-(1,4)
+
+          """,
+      }
+  })
+}
+
+test "a part's pieces are numbered together" with scenarios {
+  with_tool(() => {
+    write_file("post", ". . .\n  |\n. . .\n")
+    write_file("step", "####\n####\n##..\n##..\n")
+    expect run_command("post -r step --count 5 --thread 13 --spare 10 -o out") == CommandResult {
+      stdout: """
+        10 stitches in 5 journeys, 0 parts dropped
+        Thread: 65 cm
+        Journey 1: 2 stitches, from hole (0,0), 13 cm, piece 1 of 2
+        Journey 2: 2 stitches, from hole (0,2), 13 cm, piece 2 of 2
+        Journey 3: 2 stitches, from hole (2,0), 13 cm, piece 1 of 2
+        Journey 4: 2 stitches, from hole (2,2), 13 cm, piece 2 of 2
+        Journey 5: 2 stitches, from hole (4,0), 13 cm
+
+        """,
+    }
+  })
+}
+
+test "a part that just fits keeps its route, and one that's split starts at its top"
+    with scenarios {
+  with_tool(() => {
+    write_file("roof", ". . .\n / \\\n. . .\n")
+    expect run_command("roof -s rectangle:2x1 --count 5 --thread 18 -o whole") == CommandResult {
+      stdout: """
+        2 stitches in 1 journey, 0 parts dropped
+        Thread: 18 cm
+        Journey 1: 2 stitches, from hole (0,1), 18 cm
+
+        """,
+    }
+
+    expect run_command("roof -s rectangle:2x1 --count 5 --thread 17 -o split") == CommandResult {
+      stdout: """
+        2 stitches in 2 journeys, 0 parts dropped
+        Thread: 34 cm
+        Journey 1: 1 stitch, from hole (1,0), 17 cm, piece 1 of 2
+        Journey 2: 1 stitch, from hole (1,0), 17 cm, piece 2 of 2
+
+        """,
+    }
+
+    expect saved("split/pattern.svg") == saved("whole/pattern.svg")
   })
 }
 

@@ -76,9 +76,9 @@ pub fn save(path: Path, region: Region, plan: Plan, gauge: Gauge?) {
   for picture in old_pictures(folder) { remove_picture(folder, picture) }
   folder.sync()
 
-  for index, journey in plan.journeys {
-    title = summary.journey_line(index, journey, gauge)
-    add_picture(folder, journey_name(index + 1), diagram.draw(title, journey))
+  for entry in plan.entries() {
+    title = summary.journey_line(entry, gauge)
+    add_picture(folder, journey_name(entry.number), diagram.draw(title, entry.journey))
   }
 
   add_picture(folder, map_name, overview.map(region, plan))

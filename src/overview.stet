@@ -32,7 +32,7 @@ fn shading(swatch: Swatch, region: Region) -> Html {
 // Draws the finished work.
 pub fn pattern(region: Region, plan: Plan) -> Text {
   swatch = swatch_for(region, 16)
-  stitches = plan.journeys.flat_map(journey => journey.part)
+  stitches = plan.kept.flat_map(kept => kept.part)
   body = [swatch.fabric(), shading(swatch, region), swatch.lines(stitches, "#1c1a17", 2)]
   svg.document("Blackwork pattern", swatch.width(), swatch.height(), body)
 }
@@ -45,18 +45,20 @@ fn thread_color(index: Int) -> Str { thread_colors[index % thread_colors.size] }
 
 // Shows where each journey goes and starts, and what was dropped.
 pub fn map(region: Region, plan: Plan) -> Text {
+  entries = plan.entries()
+
   // Journeys may start at neighboring holes, so a square has to be as wide as the longest number.
-  swatch = swatch_for(region, max(26, svg.tag_width(plan.journeys.size)))
+  swatch = swatch_for(region, max(26, svg.tag_width(entries.size)))
   var pieces: List<Html> = [swatch.fabric(), shading(swatch, region), swatch.rulers()]
   pieces.push(swatch.dotted_lines(plan.dropped.flat_map(part => part), "#77705f", 2))
-  for index, journey in plan.journeys {
-    pieces.push(swatch.lines(journey.part, thread_color(index), 2))
+  for index, entry in entries {
+    pieces.push(swatch.lines(entry.journey.part, thread_color(index), 2))
   }
 
   // These come last, so that no stitch is drawn over a number.
-  for index, journey in plan.journeys {
-    start = journey.start()
-    pieces.push(svg.tag(swatch.x(start), swatch.y(start), index + 1, thread_color(index)))
+  for index, entry in entries {
+    start = entry.journey.start()
+    pieces.push(svg.tag(swatch.x(start), swatch.y(start), entry.number, thread_color(index)))
   }
 
   top = 66

@@ -1,8 +1,11 @@
-// Gives each part of a pattern a journey of its own, or drops it for being too small.
+// Gives each part of a pattern a journey of its own, or several if it's too long for the thread, or
+// drops it for being too small.
 import ./grid { Hole, Stitch }
 import ./needle { Pass, Side }
 import ./parts { Part }
+import ./pieces
 import ./route
+import ./thread { Thread }
 
 // All that's sewn with one thread.
 pub type Journey { pub readonly part: Part, pub readonly passes: List<Pass> }
@@ -52,10 +55,85 @@ pub fn Journey.legs(self) -> List<Leg> {
   legs
 }
 
-pub data Plan { journeys: List<Journey>, dropped: List<Part> }
+// A part that's to be sewn. It has one journey, or one for each of its pieces.
+pub data Kept { part: Part, journeys: List<Journey> }
 
-// Keeps the parts that have at least `min_stitches`.
-pub fn make(pattern: Set<Stitch>, min_stitches: Int) -> Plan {
+pub data Plan { kept: List<Kept>, dropped: List<Part> }
+
+// A journey in its place in the plan. It's piece `piece` of `pieces`, and both numbers count
+// from 1.
+pub data Entry { number: Int, piece: Int, pieces: Int, journey: read Journey }
+
+// Lists the journeys in the order to sew them.
+pub fn Plan.entries(self) -> List<Entry> {
+  var entries = List<Entry>()
+  for kept in @kept {
+    pieces = kept.journeys.size
+    for index, journey in kept.journeys {
+      entries.push(Entry { number: entries.size + 1, piece: index + 1, pieces, journey })
+    }
+  }
+
+  entries
+}
+
+// How many times the journeys cover the stitch on this side.
+spec fn layers(journeys: [Journey], stitch: Stitch, side: Side) -> Int {
+  journeys.sum(journey => needle.layers(journey.passes, stitch, side))
+}
+
+// Each journey after the first starts at a hole that an earlier one has sewn.
+spec fn start_on_earlier_work(journeys: [Journey]) -> Bool {
+  every j in 1..journeys.size {
+    start = journeys[j].start()
+    any i in 0..j {
+      any s in journeys[i].part { s.touches(start.x, start.y) }
+    }
+  }
+}
+
+// The journeys are a right way to sew the part with this thread, or with any length if it's none.
+spec fn Kept.suits(self, thread: Thread?) -> Bool {
+  // Between them, they cover each of the part's stitches once on each side, and nothing else.
+  (every s: Stitch, side: Side { layers(@journeys, s, side) == Int(@part.has(s)) })
+    // Each is connected, and lists no stitch twice, so its size and its length are true.
+    and (every journey in @journeys { parts.is_connected(journey.part) })
+    and (every journey in @journeys {
+      every s: Stitch { journey.part.count_of(s) <= 1 }
+    })
+    // None needs more thread than is cut, and a part is only split if it would.
+    and (if thread is some(cut) {
+      every journey in @journeys { cut.is_enough(journey.part) }
+    })
+    and if thread is some(cut) and not cut.is_enough(@part) {
+      @journeys.size > 0
+        and pieces.is_top_of(@journeys[0].start(), @part)
+        and start_on_earlier_work(@journeys)
+    } else {
+      @journeys.size == 1 and @journeys[0].part == @part
+    }
+}
+
+fn keep(part: Part, thread: Thread?) -> Kept {
+  proved require parts.is_connected(part) and every s in part { s.is_in_range() }
+  proved require every s: Stitch { part.count_of(s) <= 1 }
+  claim result.part == part and result.suits(thread)
+  claim never panics
+  claim terminates
+
+  var journeys = List<Journey>()
+  if thread is some(cut) and not cut.fits(part) {
+    split = pieces.split(part, cut)
+    for piece in split { journeys.push(Journey(piece.stitches, piece.start)) }
+  } else {
+    journeys.push(Journey(part))
+  }
+
+  Kept { part, journeys }
+}
+
+// Keeps the parts that have at least `min_stitches`, and splits those that don't fit the thread.
+pub fn make(pattern: Set<Stitch>, min_stitches: Int, thread: Thread? = none) -> Plan {
   proved require every s in pattern { s.is_in_range() }
 
   // Every pattern gets a plan.
@@ -65,32 +143,31 @@ pub fn make(pattern: Set<Stitch>, min_stitches: Int) -> Plan {
   // Each side of the fabric gets one layer of thread on each of the pattern's stitches, unless that
   // stitch is listed as dropped, and none anywhere else.
   claim every s: Stitch, side: Side {
-    result.journeys.sum(journey => needle.layers(journey.passes, s, side))
+    result.kept.sum(kept => layers(kept.journeys, s, side))
         + result.dropped.sum(part => part.count_of(s))
       == Int(pattern.has(s))
   }
 
-  claim every journey in result.journeys { journey.part.size >= min_stitches }
+  claim every kept in result.kept { kept.suits(thread) }
+  claim every kept in result.kept { kept.part.size >= min_stitches }
   claim every part in result.dropped { part.size < min_stitches }
 
   // No stitch is listed twice, so a part's size is its true count of stitches.
-  claim every journey in result.journeys {
-    every s: Stitch { journey.part.count_of(s) <= 1 }
+  claim every kept in result.kept {
+    every s: Stitch { kept.part.count_of(s) <= 1 }
   }
 
-  // Separate pieces never share a thread, and aren't listed as one dropped part.
-  claim every journey in result.journeys { parts.is_connected(journey.part) }
+  // Stitches that aren't joined are never in one part, whether it's kept or dropped.
+  claim every kept in result.kept { parts.is_connected(kept.part) }
   claim every part in result.dropped { parts.is_connected(part) }
 
-  // Stitches that are joined aren't split between two threads, or partly dropped.
-  claim every j in 0..result.journeys.size {
-    every i in 0..j {
-      parts.are_apart(result.journeys[i].part, result.journeys[j].part)
-    }
+  // Stitches that are joined aren't split between two parts, or partly dropped.
+  claim every j in 0..result.kept.size {
+    every i in 0..j { parts.are_apart(result.kept[i].part, result.kept[j].part) }
   }
 
-  claim every journey in result.journeys {
-    every part in result.dropped { parts.are_apart(journey.part, part) }
+  claim every kept in result.kept {
+    every part in result.dropped { parts.are_apart(kept.part, part) }
   }
 
   // Nor is a large part dropped in small pieces.
@@ -98,17 +175,16 @@ pub fn make(pattern: Set<Stitch>, min_stitches: Int) -> Plan {
     every i in 0..j { parts.are_apart(result.dropped[i], result.dropped[j]) }
   }
 
-  var journeys = List<Journey>(), dropped = List<Part>()
+  var kept = List<Kept>(), dropped = List<Part>()
   found = parts.find(pattern)
   for done, part in found {
     invariant every s: Stitch, side: Side {
-      journeys.sum(journey => needle.layers(journey.passes, s, side))
-          + dropped.sum(small => small.count_of(s))
+      kept.sum(large => layers(large.journeys, s, side)) + dropped.sum(small => small.count_of(s))
         == found[..done].sum(earlier => earlier.count_of(s))
     }
 
-    invariant every journey in journeys {
-      every i in done..found.size { parts.are_apart(journey.part, found[i]) }
+    invariant every large in kept {
+      every i in done..found.size { parts.are_apart(large.part, found[i]) }
     }
 
     invariant every small in dropped {
@@ -117,8 +193,8 @@ pub fn make(pattern: Set<Stitch>, min_stitches: Int) -> Plan {
 
     prove every s: Stitch { part.count_of(s) == Int(part.has(s)) }
     prove every s in part { pattern.has(s) }
-    if part.size >= min_stitches { journeys.push(Journey(part)) } else { dropped.push(part) }
+    if part.size >= min_stitches { kept.push(keep(part, thread)) } else { dropped.push(part) }
   }
 
-  Plan { journeys, dropped }
+  Plan { kept, dropped }
 }

@@ -1,15 +1,15 @@
-import ./samples { Sample, drawn, scattered }
+import ./samples { Sample, drawn, holding, scattered }
 
 test "a part of exactly the chosen size is kept" {
   plan = make(drawn(".-. .-.-.\n\n.-.-.-. .\n\n. . . . ."), 2)
-  expect plan.journeys.map(journey => journey.part.size) == [2, 3]
+  expect plan.entries().map(entry => entry.journey.part.size) == [2, 3]
   expect plan.dropped.map(part => part.size) == [1]
 }
 
 test "everything may be dropped, and there may be nothing to drop" {
   plan = make(drawn(". .\n X\n. ."), 2)
-  expect plan.journeys.is_empty() and plan.dropped.size == 2
-  expect make(Set(), 1).journeys.is_empty() and make(Set(), 1).dropped.is_empty()
+  expect plan.kept.is_empty() and plan.dropped.size == 2
+  expect make(Set(), 1).kept.is_empty() and make(Set(), 1).dropped.is_empty()
 }
 
 test "a journey goes out, along a side branch, and home" {
@@ -22,7 +22,7 @@ test "a journey goes out, along a side branch, and home" {
 test "the way home retraces the way out, and side branches are done by then" (
   samples: List<Sample>,
 ) {
-  for journey in make(scattered(samples), 1).journeys {
+  for journey in make(scattered(samples), 1).kept.flat_map(kept => kept.journeys) {
     var out = List<(Hole, Hole)>(), home = List<(Hole, Hole)>()
     for index, leg in journey.legs() {
       pass = journey.passes[index]
@@ -33,4 +33,13 @@ test "the way home retraces the way out, and side branches are done by then" (
 
     expect not out.is_empty() and out == home.reversed()
   }
+}
+
+test "only a part that's too long is split, and its small pieces aren't dropped" {
+  pattern = drawn(".-.-.-.-. .-.-.\n\n. .-.-.-. . . .\n\n. . . . . . . .")
+  plan = make(pattern, 3, holding(3))
+  expect plan.entries().map(e => (e.number, e.piece, e.pieces, e.journey.part.size))
+    == [(1, 1, 2, 1), (2, 2, 2, 3), (3, 1, 1, 3)]
+  expect plan.dropped.map(part => part.size) == [2]
+  expect plan.kept[1].journeys[0].passes == make(pattern, 3).kept[1].journeys[0].passes
 }
