@@ -1,4 +1,5 @@
-import ./samples { drawn, repeated }
+import ./samples { Sample, Spool, drawn, repeated, scattered }
+import ./thread { Gauge, Thread }
 
 test "each run of squares is shaded" {
   area = region.parse("##.#\n.#")
@@ -45,4 +46,41 @@ test "a map's 360,600 dropped stitches are few enough to a path to be dotted" {
 
   // A diagonal is 37 pixels long, and has a dot every 6.
   for count in counts { expect count * 37 / 6 <= 1_000_000 }
+}
+
+fn check_colors(planned: Plan) {
+  entries = planned.entries()
+  var seen = Map<(Hole, Text), Int>()
+  for index, color in colors_for(entries) {
+    expect thread_colors.has(color)
+    for stitch in entries[index].journey.part {
+      for hole in [stitch.first, stitch.last()] {
+        expect seen.get_or_insert((hole, color), index) == index
+      }
+    }
+  }
+}
+
+test "pieces that share a hole have different colors" (samples: List<Sample>, spool: Spool) {
+  check_colors(plan.make(scattered(samples), 1, spool.thread()))
+}
+
+test "so do eight that meet at every hole" {
+  one_stitch = Thread(Gauge { count: 1, spare: 0 }, 8)
+  check_colors(plan.make(repeated(".-.\n|X|\n.-.", 12, 12), 1, one_stitch))
+}
+
+test "journeys that share no hole take the usual colors in turn" {
+  colors = colors_for(plan.make(repeated(". .\n|\n. .", 8, 1), 1).entries())
+  expect colors == thread_colors[..7] + thread_colors[..2]
+}
+
+test "the numbers of journeys that start at one hole are stacked, below the ruler" {
+  fan = drawn(". .-.\n /|\\\n. . .")
+  picture = map(region.parse("##"), plan.make(fan, 1, Thread(Gauge { count: 1, spare: 0 }, 8)))
+  for place, y in [34, 48, 62, 76] {
+    expect picture.contains(
+      "<text x='112' y='{y}' font-size='10' text-anchor='middle' fill='white'>{place + 1}<"
+    )
+  }
 }

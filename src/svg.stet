@@ -104,12 +104,20 @@ pub fn Swatch.dotted_lines(self, stitches: [Stitch], color: Str, width: Int) -> 
   "<g class='dropped' stroke-dasharray='1 5'>{Html.join(paths)}</g>\n"
 }
 
+pub const tag_height = 14
+
 pub fn tag_width(number: Int) -> Int { 8 + 6 * "{number}".size }
+
+// Returns the y of the first of several tags that are stacked at a hole. They're centered on it,
+// unless they'd hide a column's number, which leaves room for three on the top row.
+pub fn Swatch.top_of_stack(self, hole: Hole, tags: Int) -> Int {
+  max(@y(hole) - (tags - 1) * tag_height / 2, margin - tag_height)
+}
 
 // Draws a number on a colored tag, centered at (x,y).
 pub fn tag(x: Int, y: Int, number: Int, color: Str) -> Html {
   half_width = tag_width(number) / 2
-  plate: Html = "<rect x='{x - half_width}' y='{y - 7}' width='{2 * half_width}' height='14' rx='7' fill='{color}'/>"
+  plate: Html = "<rect x='{x - half_width}' y='{y - 7}' width='{2 * half_width}' height='{tag_height}' rx='7' fill='{color}'/>"
   figures: Html =
     "<text x='{x}' y='{y + 4}' font-size='10' text-anchor='middle' fill='white'>{number}</text>"
   "<g stroke='none'>{plate}{figures}</g>"
