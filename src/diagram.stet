@@ -11,6 +11,9 @@ table color(leg: Leg) -> Str {
   :home   => "#17784a"
 }
 
+// Earlier pieces are thinner than what this journey has already sewn, and of another tint.
+const earlier_color = "#cdb9e0"
+
 fn is_crossed(stitch: Stitch, part: Set<Stitch>) -> Bool {
   match stitch.slant {
     :across | :down => false
@@ -60,12 +63,13 @@ fn back(swatch: Swatch, dash: Dash) -> Html {
   "<g class='back' stroke='{color(dash.leg)}'>{thread(swatch, dash.from, dash.to)}</g>\n"
 }
 
-fn draw_panel(swatch: Swatch, journey: Journey, panel: Panel) -> Html {
+fn draw_panel(swatch: Swatch, journey: Journey, panel: Panel, earlier: [Stitch]) -> Html {
   part = Set.of(journey.part)
   backs = panel.dashes.map(dash => back(swatch, dash))
   fronts = panel.arrows.map(arrow => front(swatch, arrow, part))
+  faint: Html = if earlier.is_empty() { "" } else { swatch.lines(earlier, earlier_color, 2) }
   """
-    {swatch.fabric()}{swatch.rulers()}{swatch.lines(panel.sewn, "#cbc6bb", 5)}
+    {swatch.fabric()}{swatch.rulers()}{faint}{swatch.lines(panel.sewn, "#cbc6bb", 5)}
     <g stroke-width="1.5" stroke-dasharray="2 5">
     {backs}</g>
     <g stroke-width="2.5">
@@ -80,7 +84,13 @@ fn ring(x: Int, y: Int) -> Html {
 
 const directions = "Come up at the tail of each arrow in turn, and go down at its tip. Finish on the back, at the ring."
 
-fn key() -> Html {
+fn key(shows_earlier: Bool) -> Html {
+  earlier: Html = if shows_earlier {
+    "<path d='M28 124h26' stroke='{earlier_color}' stroke-width='2'/><text x='62' y='128'>earlier pieces of this part</text>"
+  } else {
+    ""
+  }
+
   """
     <g font-size="13" stroke-width="2.5">
     <path d="M28 80h26" stroke="{color(:out)}"/><text x="62" y="84">main line</text>
@@ -89,19 +99,20 @@ fn key() -> Html {
     {ring(41, 102)}<text x="62" y="106">start and finish</text>
     <path d="M198 102h26" stroke="#1c1a17" stroke-width="1.5" stroke-dasharray="2 5"/><text x="232" y="106">thread on the back</text>
     <path d="M438 102h26" stroke="#cbc6bb" stroke-width="5"/><text x="472" y="106">already sewn</text>
-    </g>
+    {earlier}</g>
 
     """
 }
 
-pub fn draw(title: Str, journey: Journey) -> Text {
-  swatch = Swatch.around(journey.part, scale_for(Set.of(journey.part), journey.part.size))
+// `earlier` has the stitches around the journey that earlier pieces of its part have sewn.
+pub fn draw(title: Str, journey: Journey, earlier: [Stitch] = []) -> Text {
+  swatch = Swatch.around(journey.part + earlier, scale_for(Set.of(journey.part), journey.part.size))
   panels = guide.of(journey)
-  way_out = draw_panel(swatch, journey, panels.way_out)
-  way_home = draw_panel(swatch, journey, panels.way_home)
+  way_out = draw_panel(swatch, journey, panels.way_out, earlier)
+  way_home = draw_panel(swatch, journey, panels.way_home, earlier)
 
   // The second panel goes beside the first, or below it if that makes a squarer page.
-  top = 146
+  top = if earlier.is_empty() { 146 } else { 168 }  // The key has a line more.
   panel_width = max(swatch.width(), svg.text_width / 2)
   is_stacked = swatch.width() > max(swatch.height() * 3 / 2, svg.text_width / 2)
   (home_x, home_y) = if is_stacked { (0, top + swatch.height() + 30) } else { (panel_width, top) }
@@ -110,7 +121,7 @@ pub fn draw(title: Str, journey: Journey) -> Text {
   svg.document(title, width, home_y + swatch.height(), [
     svg.heading(32, 20, title),
     svg.caption(directions),
-    key(),
+    key(not earlier.is_empty()),
     svg.placed(0, top, [svg.heading(-2, 15, "The way out"), way_out]),
     svg.placed(home_x, home_y, [svg.heading(-2, 15, "The way home"), way_home]),
   ])

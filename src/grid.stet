@@ -95,6 +95,21 @@ pub fn Hole.stitches(self) -> [Stitch; 8] {
   ]
 }
 
+// Returns the top left and bottom right corners of the smallest rectangle that holds the stitches.
+pub fn corners(stitches: [Stitch]) -> (Hole, Hole) {
+  require stitches.size > 0
+
+  var from = stitches[0].first, to = stitches[0].first
+  for stitch in stitches {
+    for hole in [stitch.first, stitch.last()] {
+      from = Hole { x: min(from.x, hole.x), y: min(from.y, hole.y) }
+      to = Hole { x: max(to.x, hole.x), y: max(to.y, hole.y) }
+    }
+  }
+
+  (from, to)
+}
+
 expect "{Stitch { first: Hole { x: 1, y: 0 }, slant: :down_left }}" == "(1,0)-(0,1)"
 
 test "a stitch's first hole comes before its last" {

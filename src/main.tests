@@ -186,7 +186,7 @@ test "--min-stitches judges whole parts" with scenarios {
   })
 }
 
-test "a part's pieces are numbered together" with scenarios {
+test "a part's pieces are numbered together, and each shows the work that it joins" with scenarios {
   with_tool(() => {
     write_file("post", ". . .\n  |\n. . .\n")
     write_file("step", "####\n####\n##..\n##..\n")
@@ -202,6 +202,13 @@ test "a part's pieces are numbered together" with scenarios {
 
         """,
     }
+
+    // Both panels show the stitch that leads to the start, and none of the part next door.
+    fourth = saved("out/journey-004.svg")
+    expect fourth.contains(">Journey 4: 2 stitches, from hole (2,2), 13 cm, piece 2 of 2</text>")
+    expect fourth.count("d='M44 44L44 92' stroke='#cdb9e0'") == 2
+    expect fourth.contains(">earlier pieces of this part<")
+    expect not saved("out/journey-00{each(1, 3, 5)}.svg").contains("#cdb9e0")
   })
 }
 

@@ -3,6 +3,7 @@ import io { Folder }
 import ./diagram
 import ./overview
 import ./plan { Plan }
+import ./progress { Progress }
 import ./region { Region }
 import ./seal
 import ./summary
@@ -64,6 +65,16 @@ fn add_picture(folder: Folder, name: Str, take picture: Text) {
   folder.save_new(name, seal.apply(name, picture), durable: false)
 }
 
+fn add_diagrams(folder: Folder, plan: Plan, gauge: Gauge?) {
+  var sewn = Progress()
+  for entry in plan.entries() {
+    title = summary.journey_line(entry, gauge)
+    picture = diagram.draw(title, entry.journey, sewn.near(entry.journey.part))
+    add_picture(folder, journey_name(entry.number), picture)
+    if entry.piece < entry.pieces { sewn.add(entry.journey.part) } else { sewn = Progress() }
+  }
+}
+
 // Replaces the folder's pictures. The old ones all go first, since a diagram that's left over from
 // another plan would be sewn as if it were part of this one. Their removal is synced, or a power
 // cut could bring one back. The new ones aren't, because another run can make them again.
@@ -76,11 +87,7 @@ pub fn save(path: Path, region: Region, plan: Plan, gauge: Gauge?) {
   for picture in old_pictures(folder) { remove_picture(folder, picture) }
   folder.sync()
 
-  for entry in plan.entries() {
-    title = summary.journey_line(entry, gauge)
-    add_picture(folder, journey_name(entry.number), diagram.draw(title, entry.journey))
-  }
-
+  add_diagrams(folder, plan, gauge)
   add_picture(folder, map_name, overview.map(region, plan))
   add_picture(folder, pattern_name, overview.pattern(region, plan))
 }

@@ -19,16 +19,7 @@ pub fn Swatch.new(from: Hole, to: Hole, scale: Int) -> Swatch {
 
 // Returns the smallest swatch that holds the stitches.
 pub fn Swatch.around(stitches: [Stitch], scale: Int) -> Swatch {
-  require stitches.size > 0
-
-  var from = stitches[0].first, to = stitches[0].first
-  for stitch in stitches {
-    for hole in [stitch.first, stitch.last()] {
-      from = Hole { x: min(from.x, hole.x), y: min(from.y, hole.y) }
-      to = Hole { x: max(to.x, hole.x), y: max(to.y, hole.y) }
-    }
-  }
-
+  (from, to) = grid.corners(stitches)
   Swatch(from, to, scale)
 }
 
