@@ -45,6 +45,9 @@ const thread_colors: List<Text> = [
 
 const usual_colors = 7
 
+// This one is too like the blue and the green to be told apart where it touches them.
+const teal = 5
+
 // Even one stitch to a thread doesn't use up the list, but nothing proves that no split could.
 fn thread_color(shade: Int) -> Text { thread_colors.get(shade) else "hsl({shade * 137},70%,35%)" }
 
@@ -68,7 +71,10 @@ fn colors_for(entries: [Entry]) -> List<Text> {
     // Only pieces can share a hole.
     stitches = if entry.pieces > 1 { entry.journey.part[..] } else { [] }
     holes = stitches.flat_map(stitch => [stitch.first, stitch.last()])
-    shade = next_shade(shade, other => not holes.any(hole => taken.has((hole, other))))
+    shade = next_shade(shade, other => {
+      not holes.any(hole => other == teal or taken.has((hole, other)))
+    })
+
     for hole in holes { taken.add((hole, shade)) }
     colors.push(thread_color(shade))
   }

@@ -52,7 +52,7 @@ fn check_colors(planned: Plan) {
   entries = planned.entries()
   var seen = Map<(Hole, Text), Int>()
   for index, color in colors_for(entries) {
-    expect thread_colors.has(color)
+    expect thread_colors.has(color) and (entries[index].pieces == 1 or color != "#0b7285")
     for stitch in entries[index].journey.part {
       for hole in [stitch.first, stitch.last()] {
         expect seen.get_or_insert((hole, color), index) == index
