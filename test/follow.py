@@ -10,12 +10,17 @@ import random
 import re
 import subprocess
 import xml.etree.ElementTree as ElementTree
-from collections import Counter
+from collections import Counter, namedtuple
+from decimal import Decimal
 from fractions import Fraction
 from pathlib import Path
 
 SVG = "{http://www.w3.org/2000/svg}"
 WIDEST_DIGIT = 6.4  # This is a ruler's digit in DejaVu Sans, the widest of the usual fonts.
+EARLIER = "earlier pieces of this part"
+
+# What --count, --spare and --thread say. `cut` is None without --thread.
+Thread = namedtuple("Thread", "count spare cut")
 
 
 def stitch(a, b):
@@ -57,6 +62,21 @@ def is_in_shape(outline, u, v):
         gap = min(math.dist((abs(u), v), (0.48 * t, 1 - 1.48 * t)) - 0.52 * t for t in sizes)
         return None if abs(gap) < 0.002 else gap < 0
     return {"rectangle": True, "oval": u * u + v * v <= 1, "diamond": abs(u) + abs(v) <= 1}[outline]
+
+
+def holes_of(stitches):
+    return {hole for s in stitches for hole in s}
+
+
+def length(stitches, thread):
+    """Works to 28 digits, which is plenty to tell any of these lengths from a whole number."""
+    diagonals = sum(ax != bx and ay != by for (ax, ay), (bx, by) in stitches)
+    squares = len(stitches) - diagonals + diagonals * Decimal(2).sqrt()
+    return math.ceil(2 * squares * Decimal("2.54") / thread.count) + thread.spare
+
+
+def fits(stitches, thread):
+    return thread is None or thread.cut is None or length(stitches, thread) <= thread.cut
 
 
 def connected_parts(pattern):
@@ -148,7 +168,7 @@ def read_key(page):
     return {mark.get("stroke"): words.text for mark, words in zip(key[::2], key[1::2])}
 
 
-def read_panel(panel, key):
+def read_panel(panel, key, earlier):
     """Returns the arrows by their numbers, the dashes, what's already sewn, and the ring's hole."""
     fabric, arrows = Fabric(panel), {}
     check_tags_apart(panel)
@@ -168,10 +188,18 @@ def read_panel(panel, key):
     dashed = panel.findall(f"{SVG}g[@stroke-dasharray]/{SVG}g")
     assert dashed == panel.findall(f".//{SVG}g[@class='back']"), "only the back is dashed"
     dashes = [(*fabric.lines(dash[0])[0], key[dash.get("stroke")]) for dash in dashed]
-    (sewn,) = panel.findall(SVG + "path[@class='stitches']")
+    *faint, sewn = panel.findall(SVG + "path[@class='stitches']")
     assert key[sewn.get("stroke")] == "already sewn"
     (ring,) = panel.findall(SVG + "circle")
-    return arrows, dashes, fabric.stitches(sewn), fabric.hole(ring.get("cx"), ring.get("cy"))
+    start = fabric.hole(ring.get("cx"), ring.get("cy"))
+
+    assert [key[path.get("stroke")] for path in faint] == ([EARLIER] if earlier else [])
+    for path in faint:
+        in_view = {(x, y) for x in fabric.columns.values() for y in fabric.rows.values()}
+        shown = fabric.stitches(path)
+        assert shown == Counter(s for s in earlier if s <= in_view), "this isn't the earlier work"
+        assert start in holes_of(shown), "the work that the piece starts on isn't shown"
+    return arrows, dashes, fabric.stitches(sewn), start
 
 
 def check_legs(way_out, way_home):
@@ -190,17 +218,18 @@ def check_legs(way_out, way_home):
     assert not branch and way_home == main[::-1]
 
 
-def sew(path, title):
+def sew(path, title, earlier):
     """Follows a diagram's numbers. Returns the stitches that they sew, and the hole they start at."""
     page = ElementTree.parse(path).getroot()
     panels, key = page.findall(SVG + "g[@transform]"), read_key(page)
     assert page.findtext(SVG + "title") == page.findtext(SVG + "text") == title
     assert [panel.findtext(SVG + "text") for panel in panels] == ["The way out", "The way home"]
     check_layout(page, panels)
+    assert int(page.get("width")) >= 26 + 12 * len(title), "the heading may be cut off"
 
     arrows, dashes, rings, shown = [], [], set(), []
     for panel in panels:
-        numbered, dashed, sewn, ring = read_panel(panel, key)
+        numbered, dashed, sewn, ring = read_panel(panel, key, earlier)
         assert sewn == Counter(stitch(a, b) for a, b, _ in arrows), "this isn't what's already sewn"
         arrows += [numbered[len(arrows) + 1 + i] for i in range(len(numbered))]
         dashes += dashed
@@ -253,11 +282,24 @@ def check_map(title, squares, journeys, dropped):
     tags = group.findall(SVG + "g[@stroke='none']")
     assert len(paths) == len(tags) == len(journeys)
     assert list(group)[len(group) - len(tags) :] == tags, "something is drawn over the numbers"
+    tags.sort(key=read_tag)
+    stacks, met = {}, set()
     for index, ((part, start), path, tag) in enumerate(zip(journeys, paths, tags)):
         number, at = read_tag(tag)
-        assert number == index + 1 and fabric.hole(*at) == start, "a number isn't at its start"
+        assert number == index + 1
+        stacks.setdefault(start, []).append(at)
         assert fabric.stitches(path) == Counter(part), "the map and a diagram differ"
         assert tag[0].get("fill") == path.get("stroke") not in dotted_colors
+        assert box(tag[0])[1] > 21 and box(tag[0])[3] <= fabric.ys[-1] + 44, "a number is in a margin"
+        colored = {(hole, path.get("stroke")) for hole in holes_of(part)}
+        assert met.isdisjoint(colored), "pieces of one color share a hole"
+        met |= colored
+    for (column, row), stack in stacks.items():
+        x, y = fabric.xs[column], fabric.ys[row]
+
+        # A stack is centered on its hole, but four numbers on the top row hang lower.
+        first = y - 14 if (row, len(stack)) == (0, 4) else y - 7 * (len(stack) - 1)
+        assert stack == [(x, first + 14 * i) for i in range(len(stack))], "a number isn't at its start"
     colors = [path.get("stroke") for path in paths]
     assert all(a != b for a, b in zip(colors, colors[1:]))
 
@@ -270,33 +312,66 @@ def stitches(count):
     return counted(count, "stitch", "stitches")
 
 
-def run(motif, *options):
+def run(motif, thread, *options):
+    if thread:
+        options += ("--count", str(thread.count))
+        options += ("--spare", str(thread.spare)) if thread.spare != 15 else ()
+        options += ("--thread", str(thread.cut)) if thread.cut else ()
     Path("motif").write_text("\n".join(motif))
     command = [os.environ["PROGRAM"], "motif", *options, "-o", "out"]
     return subprocess.check_output(command, text=True).splitlines()
 
 
-def check_output(lines, pattern, squares, least):
+def sew_part(part, lines, journeys, thread):
+    """Sews the next journeys until the part is done, and adds them to `journeys`."""
+    pieces, done = [], set()
+    while done != part:
+        number = len(journeys) + len(pieces) + 1
+        sewn, start = sew(f"out/journey-{number:03}.svg", lines[number - 1], done)
+        assert sewn <= part and done.isdisjoint(sewn), f"journey {number} isn't the part's next"
+        assert fits(sewn, thread), f"journey {number} needs more thread than is cut"
+        assert not done or start in holes_of(done), f"journey {number} starts on bare fabric"
+        pieces.append((sewn, start))
+        done |= sewn
+
+    assert (len(pieces) == 1) == fits(part, thread)
+    if len(pieces) > 1:
+        assert pieces[0][1] == min(holes_of(part), key=lambda hole: hole[::-1])
+    at = {}
+    for place, (sewn, (x, y)) in enumerate(pieces, 1):
+        line = f"Journey {len(journeys) + 1}: {stitches(len(sewn))}, from hole ({x},{y})"
+        line += f", {length(sewn, thread):,} cm" if thread else ""
+        line += f", piece {place:,} of {len(pieces):,}" if len(pieces) > 1 else ""
+        assert lines[len(journeys)] == line
+        journeys.append((sewn, (x, y)))
+        for neighbor in {other for hole in holes_of(sewn) for other in at.get(hole, [])}:
+            assert not fits(sewn | neighbor, thread), f"{line}: this could share a thread"
+        for hole in holes_of(sewn):
+            at.setdefault(hole, []).append(sewn)
+
+
+def check_output(lines, pattern, squares, least, thread):
     parts = sorted(connected_parts(pattern), key=lambda p: min((y, x) for s in p for x, y in s))
     kept = [part for part in parts if len(part) >= least]
     dropped = [part for part in parts if len(part) < least]
-    assert len(lines) == 1 + len(parts)
+    total = lines.pop(1) if thread else None
+    journeys = []
+    for part in kept:
+        sew_part(part, lines[1:], journeys, thread)
+
+    assert len(lines) == 1 + len(journeys) + len(dropped)
     assert lines[0] == "{} in {}, {} dropped".format(
         stitches(sum(map(len, kept))),
-        counted(len(kept), "journey", "journeys"),
+        counted(len(journeys), "journey", "journeys"),
         counted(len(dropped), "part", "parts"),
     )
 
-    journeys = []
-    names = [f"journey-{index + 1:03}.svg" for index in range(len(kept))]
-    assert set(os.listdir("out")) == {"map.svg", "pattern.svg", *names}
-    for number, (name, part, line) in enumerate(zip(names, kept, lines[1:]), 1):
-        sewn, (x, y) = sew(f"out/{name}", line)
-        assert sewn == part, f"{line}: this isn't the next large part"
-        assert line == f"Journey {number}: {stitches(len(part))}, from hole ({x},{y})"
-        journeys.append((sewn, (x, y)))
+    if thread:
+        assert total == f"Thread: {sum(length(sewn, thread) for sewn, _ in journeys):,} cm"
 
-    for part, line in zip(dropped, lines[1 + len(kept) :]):
+    names = [f"journey-{index + 1:03}.svg" for index in range(len(journeys))]
+    assert set(os.listdir("out")) == {"map.svg", "pattern.svg", *names}
+    for part, line in zip(dropped, lines[1 + len(journeys) :]):
         ax, ay, bx, by = map(int, re.findall(r"\d+", line)[-4:])
         assert stitch((ax, ay), (bx, by)) in part, f"{line}: this isn't the next small part"
         assert line == f"Dropped: {stitches(len(part))} at ({ax},{ay})-({bx},{by})"
@@ -305,28 +380,28 @@ def check_output(lines, pattern, squares, least):
     check_map(lines[0], squares, journeys, dropped)
 
 
-def check_chart(motif, squares, least):
+def check_chart(motif, squares, least, thread=None):
     left, top = min(x for x, _ in squares), min(y for _, y in squares)
     right, bottom = max(x for x, _ in squares), max(y for _, y in squares)
     region = ["".join(".#"[(x, y) in squares] for x in range(right + 1)) for y in range(bottom + 1)]
     Path("region").write_text("\n".join(region))
-    lines = run(motif, "-r", "region", "-m", str(least))
+    lines = run(motif, thread, "-r", "region", "-m", str(least))
     trimmed = {(x - left, y - top) for x, y in squares}
     pattern = expected_pattern(motif, trimmed, right - left + 1, bottom - top + 1)
-    check_output(lines, pattern, trimmed, least)
+    check_output(lines, pattern, trimmed, least, thread)
 
 
-def check_shape(motif, outline, width, height, least):
+def check_shape(motif, outline, width, height, least, thread=None):
     """Leaves out --min-stitches if `least` is None."""
     options = [] if least is None else ["--min-stitches", str(least)]
-    lines = run(motif, "--shape", f"{outline}:{width}x{height}", *options)
+    lines = run(motif, thread, "--shape", f"{outline}:{width}x{height}", *options)
     squares = read_shading(ElementTree.parse("out/pattern.svg").getroot())
     everywhere = {(x, y) for x in range(width) for y in range(height)}
     assert squares and squares <= everywhere
     for x, y in everywhere:
         center = Fraction(2 * x + 1, width) - 1, Fraction(2 * y + 1, height) - 1
         assert is_in_shape(outline, *center) in [None, (x, y) in squares], f"square {x},{y} is wrong"
-    check_output(lines, expected_pattern(motif, squares, width, height), squares, least or 0)
+    check_output(lines, expected_pattern(motif, squares, width, height), squares, least or 0, thread)
 
 
 def random_motif(rng):
@@ -339,6 +414,14 @@ def random_motif(rng):
 
     motif = ["".join(mark(x, y) for x in range(2 * width + 1)) for y in range(2 * height + 1)]
     return motif if "".join(motif).strip(". ") else random_motif(rng)
+
+
+def random_thread(rng):
+    """Most of these are short enough to split a small pattern, and some take only one stitch."""
+    uncut = Thread(rng.choice([1, 5, 14, rng.randint(1, 100)]), rng.choice([0, 15, 100]), None)
+    shortest = length([stitch((0, 0), (1, 1))], uncut)
+    cut = shortest + rng.choice([0, 1, 2, 3, 5, 10, 20, 50])
+    return uncut if rng.random() < 0.1 else uncut._replace(cut=cut)
 
 
 rng = random.Random(1)
@@ -369,3 +452,16 @@ check_shape([".-.", "|/", ". ."], "rectangle", 70, 70, None)
 
 # This is a long border, whose rows have numbers of up to five digits.
 check_shape([".-.", "|", ". ."], "rectangle", 1, 10_010, None)
+
+for case in range(150):
+    width, height, density = rng.randint(1, 14), rng.randint(1, 14), rng.uniform(0.5, 1.5)
+    squares = {(x, y) for x in range(width) for y in range(height) if rng.random() < density}
+    print("case with a thread", case, flush=True)
+    check_chart(random_motif(rng), squares or {(0, 0)}, rng.randint(0, 6), random_thread(rng))
+
+# This is the README's heart.
+lattice = (Path(__file__).parent.parent / "examples/lattice.motif").read_text().splitlines()
+check_shape([line.ljust(13) for line in lattice], "heart", 48, 42, 4, Thread(14, 15, 50))
+
+# Over a thousand pieces have one stitch each, so eight meet at a hole, and most start at one.
+check_shape([".-.", "|X", ". ."], "oval", 19, 19, None, Thread(1, 15, 23))

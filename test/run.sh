@@ -42,3 +42,9 @@ printf '. . .\n / \\\n. . .\n \\ /\n. . .\n' > diamonds
 grep -qx '500,000 stitches in 1 journey, 0 parts dropped' summary
 grep -q '>500000</text>' pictures/journey-001.svg
 rm -r pictures
+
+# Splitting the largest lattice has to take seconds, and not minutes.
+lattice="$(dirname "$0")/../examples/lattice.motif"
+timeout 60 "$PROGRAM" "$lattice" -s rectangle:1000x500 --count 14 --thread 50 -o pictures > summary
+grep -q '^389,276 stitches in [45],[0-9][0-9][0-9] journeys, 0 parts dropped$' summary
+rm -r pictures
