@@ -95,6 +95,13 @@ pub fn Hole.stitches(self) -> [Stitch; 8] {
   ]
 }
 
+// Returns all the stitches that could share a hole with this one, which is among them.
+pub fn Stitch.neighbors(self) -> List<Stitch> {
+  claim every other in result { @meets(other) }
+
+  @first.stitches()[..] + @last().stitches()[..]
+}
+
 // Returns the top left and bottom right corners of the smallest rectangle that holds the stitches.
 pub fn corners(stitches: [Stitch]) -> (Hole, Hole) {
   require stitches.size > 0

@@ -80,10 +80,23 @@ fn bundle(
   (stitches, tally)
 }
 
+fn transfer(stitches: [Stitch], edit uncut: Uncut, edit patch: List<Stitch>) {
+  claim (old patch).is_prefix_of(patch)
+    and patch.size + uncut.size == old patch.size + old uncut.size
+  claim every s: Stitch { uncut.has(s) == ((old uncut).has(s) and not stitches.has(s)) }
+  claim every s: Stitch {
+    (uncut.has(s) or patch.has(s)) == ((old uncut).has(s) or (old patch).has(s))
+  }
+
+  for stitch in stitches {
+    if uncut.swap_remove(stitch) is not none { patch.push(stitch) }
+  }
+}
+
 // Removes a patch from `uncut`, spreading out from the seed, which nothing hangs on.
 fn cut_patch(edit uncut: Uncut, seed: Stitch, thread: Thread) -> List<Stitch> {
   proved require are_in_range(uncut) and uncut.has(seed)
-  claim result.has(seed) and not uncut.has(seed)
+  claim not uncut.has(seed)
   claim every s: Stitch { (uncut.has(s) or result.has(s)) == (old uncut).has(s) }
   claim never panics
   claim terminates
@@ -94,17 +107,21 @@ fn cut_patch(edit uncut: Uncut, seed: Stitch, thread: Thread) -> List<Stitch> {
   var patch: List<Stitch> = [seed], used = Tally.of([seed]), tried = Set<Stitch>(), done = 0
   uncut.swap_remove(seed)
   while done < patch.size {
-    edge = patch[done]
-    for hole in [edge.first, edge.last()] {
-      for next in hole.stitches() {
-        if not uncut.has(next) or not tried.add(next) { continue }
-        (stitches, tally) = bundle(uncut, next, thread, used, most) else continue
-        for stitch in stitches {
-          if uncut.swap_remove(stitch) is not none { patch.push(stitch) }
-        }
+    invariant not uncut.has(seed)
+    invariant every s: Stitch { (uncut.has(s) or patch.has(s)) == (old uncut).has(s) }
+    invariant patch.size + uncut.size == old uncut.size
+    decreases patch.size + uncut.size - done
 
-        used = tally
-      }
+    prove patch.has(patch[done])
+    for next in patch[done].neighbors() {
+      invariant not uncut.has(seed)
+      invariant every s: Stitch { (uncut.has(s) or patch.has(s)) == (old uncut).has(s) }
+      invariant patch.size + uncut.size == old uncut.size
+
+      if not uncut.has(next) or not tried.add(next) { continue }
+      (stitches, tally) = bundle(uncut, next, thread, used, most) else continue
+      transfer(stitches, edit uncut, edit patch)
+      used = tally
     }
 
     done += 1
@@ -121,12 +138,25 @@ pub fn propose(part: [Stitch], thread: Thread) -> Map<Stitch, Patch> {
   claim terminates
 
   var uncut = Uncut(), patches = Map<Stitch, Patch>()
-  for position, stitch in part { uncut[stitch] = position }
+  for position, stitch in part {
+    invariant every s: Stitch { uncut.has(s) == part[..position].has(s) }
+
+    uncut[stitch] = position
+  }
+
   for position, seed in reverse part {
+    invariant every s: Stitch { (uncut.has(s) or patches.has(s)) == part.has(s) }
+    invariant every i in position..part.size { not uncut.has(part[i]) }
+
     if not uncut.has(seed) { continue }
     stitches = cut_patch(edit uncut, seed, thread)
     patch = Patch { number: position, tally: Tally.of(stitches) }
-    for stitch in stitches { patches[stitch] = patch }
+    spec before = patches
+    for done, stitch in stitches {
+      invariant every s: Stitch { patches.has(s) == (before.has(s) or stitches[..done].has(s)) }
+
+      patches[stitch] = patch
+    }
   }
 
   patches

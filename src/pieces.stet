@@ -28,19 +28,37 @@ fn take_piece(edit left: Map<Stitch, Patch>, seed: Stitch, thread: Thread) -> Pa
   var piece: Part = [seed], used = Tally.of([seed]), done = 0
   left.swap_remove(seed)
   while done < piece.size {
-    edge = piece[done]
-    for hole in [edge.first, edge.last()] {
-      for stitch in hole.stitches() {
-        Patch { number, tally } = left.get(stitch) else continue
-        if not chosen.has(number) {
-          booked = thread.add(booked, tally) else continue
-          chosen.add(number)
-        }
+    invariant parts.is_connected(piece) and piece[0] == seed
+    invariant used.counts(piece) and thread.gauge.covers(thread.cm, used.straight, used.diagonal)
+    invariant every s: Stitch {
+      piece.count_of(s) + Int(left.has(s)) == Int((old left).has(s))
+    }
 
-        used = thread.add(used, Tally.of([stitch])) else continue
-        left.swap_remove(stitch)
-        piece.push(stitch)
+    invariant piece.size + left.size == old left.size
+    decreases piece.size + left.size - done
+
+    edge = piece[done]
+    prove piece.count_of(edge) > 0
+    for stitch in edge.neighbors() {
+      invariant parts.is_connected(piece) and piece[0] == seed
+      invariant used.counts(piece) and thread.gauge.covers(thread.cm, used.straight, used.diagonal)
+      invariant every s: Stitch {
+        piece.count_of(s) + Int(left.has(s)) == Int((old left).has(s))
       }
+
+      invariant piece.size + left.size == old left.size
+      invariant done < piece.size and piece[done] == edge
+
+      Patch { number, tally } = left.get(stitch) else continue
+      if not chosen.has(number) {
+        booked = thread.add(booked, tally) else continue
+        chosen.add(number)
+      }
+
+      used = thread.add(used, Tally.of([stitch])) else continue
+      prove edge.meets(stitch)
+      left.swap_remove(stitch)
+      piece.push(stitch)
     }
 
     done += 1
@@ -49,18 +67,44 @@ fn take_piece(edit left: Map<Stitch, Patch>, seed: Stitch, thread: Thread) -> Pa
   piece
 }
 
+// The piece is some of the part, and can be sewn from its start with this thread.
+pub spec fn Piece.suits(self, part: [Stitch], thread: Thread) -> Bool {
+  parts.is_connected(@stitches)
+    and (every s in @stitches { part.has(s) })
+    and (every s: Stitch { @stitches.count_of(s) <= 1 })
+    and @stitches[0].touches(@start.x, @start.y)
+    and thread.is_enough(@stitches)
+}
+
+pub spec fn has_end(stitches: [Stitch], hole: Hole) -> Bool {
+  any s in stitches { s.touches(hole.x, hole.y) }
+}
+
+fn ends(stitches: [Stitch]) -> List<Hole> {
+  proved require every s in stitches { s.is_in_range() }
+  claim every hole in result { has_end(stitches, hole) and grid.is_in_range(hole.x, hole.y) }
+  claim every s in stitches { result.has(s.first) and result.has(s.last()) }
+  claim never panics
+
+  var holes = List<Hole>()
+  for stitch in stitches {
+    holes.push(stitch.first)
+    holes.push(stitch.last())
+  }
+
+  holes
+}
+
 // The hole is the part's top one, and the leftmost if there are several.
 pub spec fn is_top_of(hole: Hole, part: [Stitch]) -> Bool {
-  (any s in part { s.touches(hole.x, hole.y) }) and every s in part {
+  has_end(part, hole) and every s in part {
     hole.y < s.first.y or (hole.y == s.first.y and hole.x <= s.first.x)
   }
 }
 
 // One of the pieces has a stitch that ends at the hole.
 spec fn have_sewn(pieces: [Piece], hole: Hole) -> Bool {
-  any piece in pieces {
-    any s in piece.stitches { s.touches(hole.x, hole.y) }
-  }
+  any piece in pieces { has_end(piece.stitches, hole) }
 }
 
 pub fn split(part: [Stitch], thread: Thread) -> List<Piece> {
@@ -73,12 +117,7 @@ pub fn split(part: [Stitch], thread: Thread) -> List<Piece> {
     result.sum(piece => piece.stitches.count_of(s)) == Int(part.has(s))
   }
 
-  claim every piece in result {
-    parts.is_connected(piece.stitches)
-      and piece.stitches[0].touches(piece.start.x, piece.start.y)
-      and thread.is_enough(piece.stitches)
-  }
-
+  claim every piece in result { piece.suits(part, thread) }
   claim result.size > 0 and is_top_of(result[0].start, part)
   claim every j in 1..result.size { have_sewn(result[..j], result[j].start) }
 
@@ -88,6 +127,29 @@ pub fn split(part: [Stitch], thread: Thread) -> List<Piece> {
   // Each piece starts at the first hole to have been sewn that still has a stitch to do.
   var holes: List<Hole> = [top.first], done = 0
   while done < holes.size {
+    invariant every s: Stitch {
+      pieces.sum(piece => piece.stitches.count_of(s)) + Int(left.has(s)) == Int(part.has(s))
+    }
+
+    invariant every s: Stitch { not left.has(s) or part.has(s) }
+    invariant every piece in pieces { piece.suits(part, thread) }
+    invariant every j in 1..pieces.size { have_sewn(pieces[..j], pieces[j].start) }
+    invariant holes.size > 0 and holes[0] == top.first and 0 <= done <= holes.size
+    invariant every hole in holes { grid.is_in_range(hole.x, hole.y) }
+    invariant if pieces.size == 0 {
+      holes.size == 1 and done == 0 and left.has(top)
+    } else {
+      pieces[0].start == top.first and every hole in holes { have_sewn(pieces, hole) }
+    }
+
+    // All that's sewn has its ends listed, and nothing is left at the holes that are done.
+    invariant every s in part { left.has(s) or (holes.has(s.first) and holes.has(s.last())) }
+    invariant every i in 0..done {
+      every s: Stitch { not (left.has(s) and s.touches(holes[i].x, holes[i].y)) }
+    }
+
+    decreases (left.size, holes.size - done)
+
     start = holes[done]
     some(seed) = start.stitches().first_where(stitch => left.has(stitch)) else {
       done += 1
@@ -95,9 +157,27 @@ pub fn split(part: [Stitch], thread: Thread) -> List<Piece> {
     }
 
     stitches = take_piece(edit left, seed, thread)
-    for stitch in stitches { holes.extend([stitch.first, stitch.last()]) }
+    prove every s in stitches { stitches.count_of(s) > 0 and part.has(s) }
+    spec before = pieces
+    holes += ends(stitches)
     pieces.push(Piece { start, stitches })
+    prove pieces[..before.size] == before
+    prove every j in 0..before.size { pieces[..j] == before[..j] }
+    prove every hole: Hole {
+      if have_sewn(before, hole) { have_sewn(pieces, hole) }
+    }
+
+    prove every hole: Hole {
+      if has_end(pieces[before.size].stitches, hole) { have_sewn(pieces, hole) }
+    }
   }
 
+  // No stitch that's left meets one that's sewn. In a connected part, none is left.
+  prove every s in part {
+    if left.has(s) { not holes.has(s.first) and not holes.has(s.last()) }
+  }
+
+  proof parts.spreads_to_all(part, s => left.has(s) == left.has(part[0]))
+  prove not left.has(top)
   pieces
 }

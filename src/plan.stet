@@ -85,10 +85,7 @@ spec fn layers(journeys: [Journey], stitch: Stitch, side: Side) -> Int {
 // Each journey after the first starts at a hole that an earlier one has sewn.
 spec fn start_on_earlier_work(journeys: [Journey]) -> Bool {
   every j in 1..journeys.size {
-    start = journeys[j].start()
-    any i in 0..j {
-      any s in journeys[i].part { s.touches(start.x, start.y) }
-    }
+    any i in 0..j { pieces.has_end(journeys[i].part, journeys[j].start()) }
   }
 }
 
@@ -124,7 +121,24 @@ fn keep(part: Part, thread: Thread?) -> Kept {
   var journeys = List<Journey>()
   if thread is some(cut) and not cut.fits(part) {
     split = pieces.split(part, cut)
-    for piece in split { journeys.push(Journey(piece.stitches, piece.start)) }
+    for done, piece in split {
+      invariant journeys.size == done and every i, journey in journeys {
+        journey.part == split[i].stitches and journey.start() == split[i].start
+      }
+
+      invariant every s: Stitch, side: Side {
+        layers(journeys, s, side) == split[..done].sum(earlier => earlier.stitches.count_of(s))
+      }
+
+      prove piece.suits(part, cut)
+      prove every s: Stitch { piece.stitches.count_of(s) == Int(piece.stitches.has(s)) }
+      journeys.push(Journey(piece.stitches, piece.start))
+    }
+
+    prove split[..split.size] == split
+    prove every j in 1..split.size {
+      any i in 0..j { pieces.has_end(split[i].stitches, split[j].start) }
+    }
   } else {
     journeys.push(Journey(part))
   }

@@ -118,11 +118,15 @@ pub fn Thread.add(self, one: Tally, other: Tally) -> Tally? {
   left = @gauge.units_per_cm() * (@cm - @gauge.spare) - i128(straight) * units_per_stitch
   side = i128(diagonal) * units_per_stitch
   prove @gauge.covers(@cm, straight, diagonal) == (left >= 0 and left * left >= 2 * side * side)
-  prove if side > left >= 0 { side * side > left * left }
+  proof squares_keep_order(left, side)
 
   // The first test keeps the squares from overflowing.
   if side > left or 2 * side * side > left * left { return none }
   Tally { straight, diagonal }
+}
+
+proof fn squares_keep_order(low: Int, high: Int) {
+  claim if 0 <= low < high { low * low < high * high }
 }
 
 pub fn Thread.fits(self, stitches: [Stitch]) -> Bool {
