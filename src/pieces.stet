@@ -131,7 +131,6 @@ pub fn split(part: [Stitch], thread: Thread) -> List<Piece> {
       pieces.sum(piece => piece.stitches.count_of(s)) + Int(left.has(s)) == Int(part.has(s))
     }
 
-    invariant every s: Stitch { not left.has(s) or part.has(s) }
     invariant every piece in pieces { piece.suits(part, thread) }
     invariant every j in 1..pieces.size { have_sewn(pieces[..j], pieces[j].start) }
     invariant holes.size > 0 and holes[0] == top.first and 0 <= done <= holes.size
@@ -158,18 +157,8 @@ pub fn split(part: [Stitch], thread: Thread) -> List<Piece> {
 
     stitches = take_piece(edit left, seed, thread)
     prove every s in stitches { stitches.count_of(s) > 0 and part.has(s) }
-    spec before = pieces
     holes += ends(stitches)
     pieces.push(Piece { start, stitches })
-    prove pieces[..before.size] == before
-    prove every j in 0..before.size { pieces[..j] == before[..j] }
-    prove every hole: Hole {
-      if have_sewn(before, hole) { have_sewn(pieces, hole) }
-    }
-
-    prove every hole: Hole {
-      if has_end(pieces[before.size].stitches, hole) { have_sewn(pieces, hole) }
-    }
   }
 
   // No stitch that's left meets one that's sewn. In a connected part, none is left.
@@ -178,6 +167,5 @@ pub fn split(part: [Stitch], thread: Thread) -> List<Piece> {
   }
 
   proof parts.spreads_to_all(part, s => left.has(s) == left.has(part[0]))
-  prove not left.has(top)
   pieces
 }

@@ -135,7 +135,6 @@ fn keep(part: Part, thread: Thread?) -> Kept {
       journeys.push(Journey(piece.stitches, piece.start))
     }
 
-    prove split[..split.size] == split
     prove every j in 1..split.size {
       any i in 0..j { pieces.has_end(split[i].stitches, split[j].start) }
     }
@@ -206,7 +205,6 @@ pub fn make(pattern: Set<Stitch>, min_stitches: Int, thread: Thread? = none) -> 
     }
 
     prove every s: Stitch { part.count_of(s) == Int(part.has(s)) }
-    prove every s in part { pattern.has(s) }
     if part.size >= min_stitches { kept.push(keep(part, thread)) } else { dropped.push(part) }
   }
 

@@ -65,8 +65,6 @@ proof fn rounding_loses_nothing(gauge: Gauge, cm: Int, tally: Tally, slanted: In
   require slanted == 0 or (slanted - 1) * (slanted - 1) < 2 * side * side
 
   claim gauge.covers(cm, tally.straight, tally.diagonal) == (left >= slanted)
-
-  prove (left >= 0 and left * left >= 2 * side * side) == (left >= slanted)
 }
 
 fn root_rounded_up(square: Int) -> Int {
