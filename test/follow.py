@@ -290,7 +290,8 @@ def check_map(title, squares, journeys, dropped):
         stacks.setdefault(start, []).append(at)
         assert fabric.stitches(path) == Counter(part), "the map and a diagram differ"
         assert tag[0].get("fill") == path.get("stroke") not in dotted_colors
-        assert box(tag[0])[1] > 21 and box(tag[0])[3] <= fabric.ys[-1] + 44, "a number is in a margin"
+        _, top, _, bottom = box(tag[0])
+        assert 21 < top and bottom <= fabric.ys[-1] + 44, "a number is on the ruler or off the page"
         colored = {(hole, path.get("stroke")) for hole in holes_of(part)}
         assert met.isdisjoint(colored), "pieces of one color share a hole"
         met |= colored
@@ -299,7 +300,8 @@ def check_map(title, squares, journeys, dropped):
 
         # A stack is centered on its hole, but four numbers on the top row hang lower.
         first = y - 14 if (row, len(stack)) == (0, 4) else y - 7 * (len(stack) - 1)
-        assert stack == [(x, first + 14 * i) for i in range(len(stack))], "a number isn't at its start"
+        expected = [(x, first + 14 * i) for i in range(len(stack))]
+        assert stack == expected, "a number isn't at its start"
     colors = [path.get("stroke") for path in paths]
     assert all(a != b for a, b in zip(colors, colors[1:]))
 
