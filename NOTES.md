@@ -2,7 +2,7 @@
 
 ## Open questions
 - Does "thousands have commas" cover the numbers of pieces and journeys, as well as lengths? For
-  now a line reads "Journey 1200: …, piece 1,199 of 4,900": a journey's number stays as it is on the
+  now a line has "Journey 1200" but "piece 1,199 of 4,900". A journey's number stays as it is on the
   map and in its file's name.
 
 ## Rules that must always hold
@@ -37,7 +37,8 @@
   the same split.
 - A split prefers full, compact patches. It leaves a thread partly unused sooner than cut off a
   twig or leave a scrap for the end, but a small piece is still possible.
-- On the map, the numbers of journeys that start at one hole are stacked there, lowest on top.
+- On the map, the numbers of journeys that start at one hole are stacked there, lowest on top. No
+  piece is teal, which is too like the blue and the green.
 - A piece's diagram takes in up to one more square on each side, to show the earlier work that it
   joins. It never shows later pieces or other parts.
 - A route prefers to go straight, and to take the shorter ways first at a fork. Neither is promised,

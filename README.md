@@ -1,8 +1,9 @@
 # Reversible Blackwork Journeys
 
 Repeats a small line motif across a shape, and plans needle routes that look the same on both sides.
-Each connected part is one *journey*, with its own thread. The needle sews every other stitch on the
-way out, finishes side branches as it passes them, and fills the gaps coming home.
+Each connected part is one *journey*, with its own thread, or several if it's too long for the
+thread that you cut. The needle sews every other stitch on the way out, finishes side branches as it
+passes them, and fills the gaps coming home.
 
 ## Running it
 
@@ -35,11 +36,55 @@ large one.
 The exit code is 2 for a mistake in the command or a chart, or a file in the way, and 1 if the output
 can't be written.
 
+### Planning for your thread
+
+On 14-count fabric, that heart takes 4.45 m, plus the spare. To sew it with threads of 50 cm:
+
+    tmp/blackwork examples/lattice.motif --shape heart:48x42 --min-stitches 4 \
+      --count 14 --thread 50 --out tmp/heart
+
+This prints:
+
+    991 stitches in 13 journeys, 2 parts dropped
+    Thread: 643 cm
+    Journey 1: 61 stitches, from hole (9,0), 43 cm, piece 1 of 13
+    Journey 2: 78 stitches, from hole (11,4), 50 cm, piece 2 of 13
+    Journey 3: 78 stitches, from hole (15,6), 50 cm, piece 3 of 13
+    Journey 4: 77 stitches, from hole (12,12), 50 cm, piece 4 of 13
+    Journey 5: 78 stitches, from hole (19,14), 50 cm, piece 5 of 13
+    Journey 6: 77 stitches, from hole (24,11), 50 cm, piece 6 of 13
+    Journey 7: 77 stitches, from hole (10,21), 50 cm, piece 7 of 13
+    Journey 8: 78 stitches, from hole (24,17), 50 cm, piece 8 of 13
+    Journey 9: 78 stitches, from hole (32,7), 50 cm, piece 9 of 13
+    Journey 10: 78 stitches, from hole (34,15), 50 cm, piece 10 of 13
+    Journey 11: 77 stitches, from hole (18,30), 50 cm, piece 11 of 13
+    Journey 12: 77 stitches, from hole (21,30), 50 cm, piece 12 of 13
+    Journey 13: 77 stitches, from hole (40,9), 50 cm, piece 13 of 13
+    Dropped: 1 stitch at (2,16)-(2,17)
+    Dropped: 1 stitch at (46,16)-(46,17)
+
+| Option | What it is | Whole numbers |
+|-|-|-|
+| `--count N` | Squares to the inch. By itself, it only adds the lengths | 1 to 100 |
+| `--thread CM` | The longest thread that you'll cut | 1 to 10,000 |
+| `--spare CM` | What each thread needs for its ends and the needle, 15 by default | 0 to 100 |
+
+`--thread` and `--spare` need `--count`. A thread that's too short for one diagonal stitch is
+refused, and the message gives the shortest that would do.
+
+A journey's length is its stitches on both sides, plus the spare, rounded up to a whole centimeter.
+**Lengths ignore the fabric's thickness,** so on thick fabric, allow more spare.
+
+A part that's too long is split into *pieces*, each a whole journey, out and home. `--min-stitches`
+judges the whole part, so no piece is dropped. Sew a part's pieces in order: the first starts at its
+top hole, and each of the others at a hole that you've already sewn. A piece's diagram shows the
+earlier pieces around it as faint lilac lines. On the map, pieces that touch have different colors,
+and the numbers of those that start at one hole are stacked there.
+
 ### Large patterns
 
-A part is one thread however long it is, so a large one takes more thread than anyone cuts: the
-heart above takes about 4 m on 14-count fabric. Its diagram is one file, and a browser may not open
-a huge one. Chromium opened a diagram of 110,000 stitches, but not one of 500,000.
+Without `--thread`, a part is one thread however long it is. Its diagram is one file, and a browser
+may not open a huge one. Chromium opened a diagram of 110,000 stitches, but not one of 500,000.
 
 A region's width times its height may be 500,000 squares at most, so 1000x500 is allowed and
 1001x500 isn't. For a shape that's the size given, and for a chart it's the smallest rectangle
@@ -53,6 +98,8 @@ The densest motif has all four sides and both diagonals of every square. At the 
 | rectangle:1x500000 | 2,500,001 | 11 seconds | 3.9 GB | 1.4 GB |
 
 A sparse motif can take longer, since each journey is a file: 250,000 of them took 15 to 50 seconds.
+With `--count 14 --thread 50`, the densest motif takes about as long as above, in under 0.7 GB, and
+the lattice on rectangle:1000x500 takes 2 seconds for its 5,018 journeys.
 
 ### Your own files
 
@@ -90,13 +137,19 @@ centered on the region, and a stitch is kept if it crosses a filled square or ru
 - A rectangle, an oval or a diamond has just the squares whose centers are in it. Every shape, even
   a heart, is the same on the left and the right.
 - The pattern has just those stitches of the repeated motif that fit in the region.
-- Every pattern gets a plan. Finding its parts and their routes always ends, and never panics.
+- Every pattern gets a plan. Finding its parts, splitting them and choosing their routes always
+  ends, and never panics.
 - Each stitch is either covered exactly once on the front and once on the back, or is in exactly one
   dropped part. No thread lies anywhere else.
 - Each journey is one unbroken thread that changes sides at every hole, never skips a hole, and ends
   where it began.
-- Each journey and each dropped part is connected, and stitches that share a hole are never split
-  between them. Every dropped part is below the chosen count, and no journey is.
+- Each part and each journey is connected, and stitches that share a hole are always in one part.
+  Every dropped part is below the chosen count of stitches, and no other part is.
+- A part has just one journey, unless it's too long for `--thread`. No journey is too long for it.
+- A split part's first piece starts at its top hole, the leftmost if there are several. Each later
+  one starts at a hole that an earlier piece of that part has sewn.
+- The length that's worked out for a journey's stitches is enough, with the spare, and a centimeter
+  less isn't. A thread of 1 to 10,000 cm is accepted just if one diagonal stitch fits it.
 - A journey's arrows are numbered from 1, at its start. Following them covers each of its stitches
   once on each side, and nothing else. The dashes are the thread that this leaves on the back, and
   what's "already sewn" on the way home is what the way out's arrows sewed.
@@ -107,26 +160,31 @@ centered on the region, and a stitch is kept if it crosses a filled square or ru
 - A run that's refused for a file in its way has removed nothing and saved nothing.
 
 **Where the proofs stop.** The stitches' proofs begin at a chart's text or a shape's name and size,
-and end at lists of arrows, dashes and stitches between holes. They don't cover turning those lists
-into SVG, or the code that passes each step's answer to the next. They assume that memory doesn't
-run out, and that Stet's library does what it says. Only planning and numbering are proved never to
-panic: the rules for charts, shapes and the pattern say that any answer they give is right. No rule
-rests on a check at run time: the needle still checks each route, but that's proved to pass.
+and end at lengths, and at lists of arrows, dashes and stitches between holes. They don't cover
+printing those or turning them into SVG, or the code that passes each step's answer to the next.
+They assume that memory doesn't run out, and that Stet's library does what it says. Only planning
+and numbering are proved never to panic: the rules for charts, shapes, the pattern and lengths say
+that any answer they give is right. No rule rests on a check at run time: the needle still checks
+each route, but that's proved to pass.
 
 **Only tested:**
 - the command line, a heart's outline, and the wording and position of a chart's mistakes;
 - that a shape within the limit is accepted, and that a refusal is quick and leaves the folder alone;
 - which route is chosen, which passes count as side branches, and where the way home begins;
+- that no two pieces that share a hole would fit one thread, that a straight line takes the fewest
+  threads, and how full and compact the pieces are;
 - the printed list and its order, and all that's drawn in the pictures;
 - that the checksum test reads the right file and shows an edit or a new name, and which files are
   in the way;
 - the rest of the folder's handling, including two runs at once, an edit during a run, a kill, a
   failing disk and a power cut.
 
-test/follow.py runs the built program on 150 random region charts, 60 shapes and five large patterns,
-and compares what it prints and draws with a model of its own. It sews each diagram by its numbers,
-and reads its ring, dashes, colors and earlier stitches. It also reads the map's journeys, numbers
-and dotted parts, and checks that no number hides another and no row's number is cut off.
+test/follow.py runs the built program on 300 random region charts, half of them with `--count`, 60
+shapes and seven large patterns, and compares what it prints and draws with a model of its own. It
+sews each diagram by its numbers, and reads its ring, dashes, colors and earlier stitches. It also
+reads the map's journeys, numbers and dotted parts, and checks that no number hides another and no
+row's number is cut off. It measures each journey from its arrows, and holds each split to the rules
+above.
 
 test/dashes.py checks that no dotted path in the largest maps has over a million dots, past which
 Chromium would draw it solid.
