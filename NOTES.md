@@ -1,9 +1,11 @@
 # Notes
 
 ## Open questions
-- Does "thousands have commas" cover the numbers of pieces and journeys, as well as lengths? For
-  now a line has "Journey 1200" but "piece 1,199 of 4,900". A journey's number stays as it is on the
-  map and in its file's name.
+- Should an outline have a thread of its own even where the motif touches it? The ticket has it sewn
+  last, but rule 3 says that joined stitches share a thread, and the ticket makes no exception. So
+  for now the rule wins: an outline and all that's joined to it are one part. That part is listed
+  last, but within it the outline's stitches aren't sewn last. With a motif that's all joined up,
+  such as the lattice, that's the whole work. A separate thread would need an exception to rule 3.
 
 ## Rules that must always hold
 1. The back looks like the front: every stitch is sewn exactly once on each side, and no thread
@@ -13,7 +15,8 @@
    cut. Stitches that aren't joined never do.
 4. No stitch goes missing. Each is in one journey or in one listed dropped part, and a part is
    dropped only if the whole of it has fewer stitches than I chose. A piece is never dropped.
-5. The pattern is my motif, repeated over all of my region, and nothing sticks out of it.
+5. The pattern is my motif, repeated over all of my region, with its outline if I ask for one, and
+   nothing sticks out of it.
 6. If I follow a diagram's numbers, I sew the pattern in the picture.
 7. No run ever removes or changes a file that I made or edited.
 8. A refused run leaves my folder just as it was.
@@ -21,6 +24,9 @@
 10. No journey needs more thread than I said I'd cut, or more than its line says.
 11. Splitting never changes the finished work: the same stitches are sewn, once on each side.
 12. If I sew a part's pieces in order, each after the first starts on work that I've already done.
+13. With `--outline`, the whole edge of my region gets sewn, whatever `--min-stitches` says.
+14. Without `--outline`, nothing that's printed or drawn for a plan is changed by there being such an
+    option.
 
 ## Other rules
 - A stitch joins two neighboring holes, straight or diagonally. A longer line is several stitches.
@@ -32,6 +38,15 @@
 - Parts are listed in the reading order of their top holes, the leftmost if there are several, and a
   part's pieces are numbered together. Its first piece starts at that hole. A part that isn't split
   may start at another.
+- Parts with an outline come after the others, and are ordered and started by the outline's top
+  hole, whether they're split or not. That holds even if a motif that's joined to a gap's outline
+  reaches higher. If a part has several outlines, the first one counts.
+- A stitch that's in both the motif and the outline is sewn and counted once.
+- Outlines that meet at a corner are joined, so they're one part.
+- `--min-stitches` drops nothing that's joined to an outline. `--thread` splits an outline as it
+  does any part.
+- Counts, lengths and pieces' numbers have commas, as in "piece 1,199 of 4,900". A journey's own
+  number has none, as in "Journey 1200".
 - No two pieces that share a hole would fit one thread together, and a straight line takes the
   fewest threads possible. Other parts may take more than the fewest. The same input always gives
   the same split.
