@@ -1,4 +1,4 @@
-// Repeats a motif over a region, and trims it to fit.
+// The stitches to sew: a motif that's repeated over a region and trimmed to fit, and its outline.
 import ./grid { Hole, Slant, Stitch }
 import ./motif { Motif }
 import ./region { Region }
@@ -44,7 +44,50 @@ pub fn fill(motif: Motif, region: Region) -> Set<Stitch> {
   stitches
 }
 
-// Whether `fill` has tried the stitch, once it has tried this many slants at the hole (x,y).
+// Returns the stitches around each of the region's islands and gaps, with their first holes in
+// reading order.
+pub fn outline(region: Region) -> Set<Stitch> {
+  claim every stitch: Stitch { result.has(stitch) == region.has_open_side(stitch) }
+  claim every stitch in result { stitch.is_in_range() }
+
+  // It never sticks out or cuts a corner.
+  claim every stitch in result { region.has_room_for(stitch) and not stitch.is_diagonal() }
+
+  // It has no loose end: wherever one of its stitches ends, another goes on.
+  claim every stitch in result {
+    every hole in [stitch.first, stitch.last()] {
+      any other: Stitch {
+        result.has(other) and other != stitch and other.touches(hole.x, hole.y)
+      }
+    }
+  }
+
+  var stitches = Set<Stitch>()
+  for y in 0..region.height + 1 {
+    invariant every s: Stitch {
+      stitches.has(s) == (s.first.y < y and region.has_open_side(s))
+    }
+
+    for x in 0..region.width + 1 {
+      invariant every s: Stitch {
+        stitches.has(s) == (is_done(s, x, y, 0) and region.has_open_side(s))
+      }
+
+      for done, slant in Slant.all {
+        invariant every s: Stitch {
+          stitches.has(s) == (is_done(s, x, y, done) and region.has_open_side(s))
+        }
+
+        stitch = Stitch { first: Hole { x, y }, slant }
+        if region.is_edge(stitch) { stitches.add(stitch) }
+      }
+    }
+  }
+
+  stitches
+}
+
+// Whether a loop has tried the stitch, once it has tried this many slants at the hole (x,y).
 spec fn is_done(stitch: Stitch, x: Int, y: Int, slants: Int) -> Bool {
   stitch.first.y < y
     or (stitch.first.y == y and stitch.first.x < x)

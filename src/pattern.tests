@@ -22,3 +22,19 @@ test "a region that's smaller than the motif shows its middle" {
   expect filled(". . . .\n / \\ /\n. . . .", "#") == "(0,0)-(1,1)"
   expect filled(". . . .\n /   /\n. . . .", "#") == ""
 }
+
+fn outlined(region_chart: Str) -> List<Text> {
+  outline(region.parse(region_chart)).map(stitch => "{stitch}")
+}
+
+test "an outline follows each step of the edge, and leaves out the sides between squares" {
+  expect outlined("#.\n##").join(" ")
+    == "(0,0)-(1,0) (0,0)-(0,1) (1,0)-(1,1) (0,1)-(0,2) (1,1)-(2,1) (2,1)-(2,2) (0,2)-(1,2) (1,2)-(2,2)"
+}
+
+test "an outline goes around each gap and each island" {
+  ring = outlined("###\n#.#\n###")
+  expect ring.size == 12 + 4
+  expect ring.has(each("(1,1)-(2,1)", "(1,1)-(1,2)", "(2,1)-(2,2)", "(1,2)-(2,2)"))
+  expect outlined(each("#.#", "#.\n.#")).size == 4 + 4
+}

@@ -36,6 +36,17 @@ pub fn Region.holds(self, stitch: Stitch) -> Bool {
   }
 }
 
+// Whether the stitch runs between a filled square and one that isn't.
+pub fn Region.is_edge(self, stitch: Stitch) -> Bool {
+  claim result == @has_open_side(stitch)
+
+  match stitch.slant {
+    :across => @has(stitch.first) != @has(stitch.first.moved(0, -1))
+    :down => @has(stitch.first) != @has(stitch.first.moved(-1, 0))
+    :down_right | :down_left => false
+  }
+}
+
 spec fn Region.is_filled(self, x: Int, y: Int) -> Bool {
   0 <= x < @width and 0 <= y < @height and (@filled.get(y * @width + x) else false)
 }
@@ -55,6 +66,17 @@ spec fn Region.spans(self, x: Int, y: Int, stitch: Stitch) -> Bool {
   @is_filled(x, y)
     and x <= stitch.first.x + stitch.slant.dx <= x + 1
     and y <= stitch.first.y + stitch.slant.dy <= y + 1
+}
+
+// The stitch is a side of a filled square that has no filled square beyond it.
+pub spec fn Region.has_open_side(self, stitch: Stitch) -> Bool {
+  x = stitch.first.x
+  y = stitch.first.y
+  is_top = stitch.slant == :across and @is_filled(x, y) and not @is_filled(x, y - 1)
+  is_bottom = stitch.slant == :across and @is_filled(x, y - 1) and not @is_filled(x, y)
+  is_left = stitch.slant == :down and @is_filled(x, y) and not @is_filled(x - 1, y)
+  is_right = stitch.slant == :down and @is_filled(x - 1, y) and not @is_filled(x, y)
+  is_top or is_bottom or is_left or is_right
 }
 
 spec fn is_marked(rows: [Row], x: Int, y: Int) -> Bool {
