@@ -135,3 +135,7 @@ pub fn find(pattern: Set<Stitch>) -> List<Part> {
 
   found
 }
+
+pub spec fn has_end(stitches: [Stitch], hole: Hole) -> Bool {
+  any s in stitches { s.touches(hole.x, hole.y) }
+}

@@ -76,13 +76,12 @@ pub spec fn Piece.suits(self, part: [Stitch], thread: Thread) -> Bool {
     and thread.is_enough(@stitches)
 }
 
-pub spec fn has_end(stitches: [Stitch], hole: Hole) -> Bool {
-  any s in stitches { s.touches(hole.x, hole.y) }
-}
-
 fn ends(stitches: [Stitch]) -> List<Hole> {
   proved require every s in stitches { s.is_in_range() }
-  claim every hole in result { has_end(stitches, hole) and grid.is_in_range(hole.x, hole.y) }
+  claim every hole in result {
+    parts.has_end(stitches, hole) and grid.is_in_range(hole.x, hole.y)
+  }
+
   claim every s in stitches { result.has(s.first) and result.has(s.last()) }
   claim never panics
 
@@ -97,18 +96,28 @@ fn ends(stitches: [Stitch]) -> List<Hole> {
 
 // The hole is the part's top one, and the leftmost if there are several.
 pub spec fn is_top_of(hole: Hole, part: [Stitch]) -> Bool {
-  has_end(part, hole) and every s in part {
+  parts.has_end(part, hole) and every s in part {
     hole.y < s.first.y or (hole.y == s.first.y and hole.x <= s.first.x)
   }
 }
 
-// One of the pieces has a stitch that ends at the hole.
-spec fn have_sewn(pieces: [Piece], hole: Hole) -> Bool {
-  any piece in pieces { has_end(piece.stitches, hole) }
+pub fn top_of(stitches: [Stitch]) -> Hole {
+  proved require stitches.size > 0
+  claim is_top_of(result, stitches)
+  claim never panics
+
+  (stitches.min_by(s => (s.first.y, s.first.x)) else panic("there's a stitch")).first
 }
 
-pub fn split(part: [Stitch], thread: Thread) -> List<Piece> {
+// One of the pieces has a stitch that ends at the hole.
+spec fn have_sewn(pieces: [Piece], hole: Hole) -> Bool {
+  any piece in pieces { parts.has_end(piece.stitches, hole) }
+}
+
+// The first piece starts at `from`, or else at the part's top hole.
+pub fn split(part: [Stitch], thread: Thread, from: Hole? = none) -> List<Piece> {
   proved require parts.is_connected(part) and every s in part { s.is_in_range() }
+  proved require if from is some(hole) { parts.has_end(part, hole) }
   claim never panics
   claim terminates
 
@@ -118,14 +127,15 @@ pub fn split(part: [Stitch], thread: Thread) -> List<Piece> {
   }
 
   claim every piece in result { piece.suits(part, thread) }
-  claim result.size > 0 and is_top_of(result[0].start, part)
+  claim result.size > 0
+  claim if from is some(hole) { result[0].start == hole } else { is_top_of(result[0].start, part) }
   claim every j in 1..result.size { have_sewn(result[..j], result[j].start) }
 
-  top = part.min_by(stitch => (stitch.first.y, stitch.first.x)) else panic("a part has a stitch")
+  first = from else top_of(part)
   var left = patches.propose(part, thread), pieces = List<Piece>()
 
   // Each piece starts at the first hole to have been sewn that still has a stitch to do.
-  var holes: List<Hole> = [top.first], done = 0
+  var holes: List<Hole> = [first], done = 0
   while done < holes.size {
     invariant every s: Stitch {
       pieces.sum(piece => piece.stitches.count_of(s)) + Int(left.has(s)) == Int(part.has(s))
@@ -133,12 +143,12 @@ pub fn split(part: [Stitch], thread: Thread) -> List<Piece> {
 
     invariant every piece in pieces { piece.suits(part, thread) }
     invariant every j in 1..pieces.size { have_sewn(pieces[..j], pieces[j].start) }
-    invariant holes.size > 0 and holes[0] == top.first and 0 <= done <= holes.size
+    invariant holes.size > 0 and holes[0] == first and 0 <= done <= holes.size
     invariant every hole in holes { grid.is_in_range(hole.x, hole.y) }
     invariant if pieces.size == 0 {
-      holes.size == 1 and done == 0 and left.has(top)
+      holes.size == 1 and done == 0 and every s in part { left.has(s) }
     } else {
-      pieces[0].start == top.first and every hole in holes { have_sewn(pieces, hole) }
+      pieces[0].start == first and every hole in holes { have_sewn(pieces, hole) }
     }
 
     // All that's sewn has its ends listed, and nothing is left at the holes that are done.

@@ -9,11 +9,15 @@ fn holes_of(stitches: [Stitch]) -> Set<Hole> {
 }
 
 // Checks the rules that every split has to keep, by lengths and not by `Thread.add`.
-fn check_split(part: [Stitch], thread: Thread) {
-  pieces = split(part, thread)
+fn check_split(part: [Stitch], thread: Thread, from: Hole? = none) {
+  pieces = split(part, thread, from)
   sewn = pieces.flat_map(piece => piece.stitches)
   expect sewn.size == part.size and Set.of(sewn) == Set.of(part)
-  expect not holes_of(part).any(hole => hole.is_before(pieces[0].start))
+  if from is some(chosen) {
+    expect pieces[0].start == chosen
+  } else {
+    expect not holes_of(part).any(hole => hole.is_before(pieces[0].start))
+  }
 
   holes = pieces.map(piece => holes_of(piece.stitches))
   for j, piece in pieces {
@@ -33,6 +37,12 @@ test "any part's pieces fit, start on earlier work and couldn't share a thread" 
   spool: Spool,
 ) {
   for part in parts.find(scattered(samples)) { check_split(part, spool.thread()) }
+}
+
+test "so do those of a split that starts at a chosen hole" (samples: List<Sample>, spool: Spool) {
+  for part in parts.find(scattered(samples)) {
+    for hole in holes_of(part) { check_split(part, spool.thread(), hole) }
+  }
 }
 
 const lattice: Str = embed "../examples/lattice.motif"

@@ -14,11 +14,10 @@ pub type Journey { pub readonly part: Part, pub readonly passes: List<Pass> }
   claim needle.comes_home(@passes) and needle.comes_in_pairs(@passes)
   claim needle.goes_out_and_back(@passes)
 
-// The journey starts at `from`, which is an end of the first stitch, or else wherever suits it
-// best.
+// The journey starts at `from`, which is one of the part's holes, or else wherever suits it best.
 pub fn Journey.new(take part: Part, from: Hole? = none) -> Journey {
   proved require parts.is_connected(part) and every s in part { s.is_in_range() }
-  proved require if from is some(hole) { part[0].touches(hole.x, hole.y) }
+  proved require if from is some(hole) { parts.has_end(part, hole) }
   claim result.part == old part
   claim if from is some(hole) { result.start() == hole }
   claim never panics
@@ -85,7 +84,7 @@ spec fn layers(journeys: [Journey], stitch: Stitch, side: Side) -> Int {
 // Each journey after the first starts at a hole that an earlier one has sewn.
 spec fn start_on_earlier_work(journeys: [Journey]) -> Bool {
   every j in 1..journeys.size {
-    any i in 0..j { pieces.has_end(journeys[i].part, journeys[j].start()) }
+    any i in 0..j { parts.has_end(journeys[i].part, journeys[j].start()) }
   }
 }
 
@@ -136,7 +135,7 @@ fn keep(part: Part, thread: Thread?) -> Kept {
     }
 
     prove every j in 1..split.size {
-      any i in 0..j { pieces.has_end(split[i].stitches, split[j].start) }
+      any i in 0..j { parts.has_end(split[i].stitches, split[j].start) }
     }
   } else {
     journeys.push(Journey(part))

@@ -43,3 +43,12 @@ test "only a part that's too long is split, and its small pieces aren't dropped"
   expect plan.dropped.map(part => part.size) == [2]
   expect plan.kept[1].journeys[0].passes == make(pattern, 3).kept[1].journeys[0].passes
 }
+
+test "a journey can start at any of its part's holes" (samples: List<Sample>) {
+  for part in parts.find(scattered(samples)) {
+    for hole in part.flat_map(stitch => [stitch.first, stitch.last()]) {
+      journey = Journey(part, hole)
+      expect journey.start() == hole and journey.passes.size == 2 * part.size
+    }
+  }
+}

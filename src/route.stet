@@ -52,7 +52,7 @@ fn add_stop(edit stops: List<Stop>, here: Int, hole: Hole) {
 // Follows stitches for as long as it can, and then backs up to a hole that has more.
 fn unfold(part: [Stitch], from: Hole) -> List<Stop> {
   proved require parts.is_connected(part) and every s in part { s.is_in_range() }
-  proved require part[0].touches(from.x, from.y)
+  proved require parts.has_end(part, from)
   claim is_tree(result) and result[0].hole == from
   claim every s: Stitch { links_along(result, s) == Int(part.has(s)) }
   claim never panics
@@ -101,7 +101,7 @@ fn unfold(part: [Stitch], from: Hole) -> List<Stop> {
 
   // The trail is empty, so no unused stitch meets a used one. In a connected part, none is left.
   prove every s in unused { not reached.has(s.first) and not reached.has(s.last()) }
-  proof parts.spreads_to_all(part, s => not unused.has(s))
+  proof parts.spreads_to_all(part, s => unused.has(s) == unused.has(part[0]))
   stops
 }
 
@@ -207,7 +207,7 @@ fn longest_first(stops: [Stop], link: Link, reach: [Int]) -> List<Link> {
 pub fn choose(part: [Stitch], from: Hole? = none) -> List<Move> {
   require part.size > 0
   proved require parts.is_connected(part) and every s in part { s.is_in_range() }
-  proved require if from is some(hole) { part[0].touches(hole.x, hole.y) }
+  proved require if from is some(hole) { parts.has_end(part, hole) }
   claim needle.is_route_for(part, result)
   claim if from is some(hole) { result[0].from == hole }
   claim never panics
