@@ -89,7 +89,8 @@ spec fn start_on_earlier_work(journeys: [Journey]) -> Bool {
 }
 
 // The journeys are a right way to sew the part with this thread, or with any length if it's none.
-spec fn Kept.suits(self, thread: Thread?) -> Bool {
+// `edge` has those of its stitches that are in an outline.
+spec fn Kept.suits(self, thread: Thread?, edge: [Stitch]) -> Bool {
   // Between them, they cover each of the part's stitches once on each side, and nothing else.
   (every s: Stitch, side: Side { layers(@journeys, s, side) == Int(@part.has(s)) })
     // Each is connected, and lists no stitch twice, so its size and its length are true.
@@ -97,29 +98,33 @@ spec fn Kept.suits(self, thread: Thread?) -> Bool {
     and (every journey in @journeys {
       every s: Stitch { journey.part.count_of(s) <= 1 }
     })
+    // An outline starts at its top hole, whatever is joined to it.
+    and @journeys.size > 0
+    and (edge.is_empty() or pieces.is_top_of(@journeys[0].start(), edge))
     // None needs more thread than is cut, and a part is only split if it would.
     and (if thread is some(cut) {
       every journey in @journeys { cut.is_enough(journey.part) }
     })
     and if thread is some(cut) and not cut.is_enough(@part) {
-      @journeys.size > 0
-        and pieces.is_top_of(@journeys[0].start(), @part)
+      (not edge.is_empty() or pieces.is_top_of(@journeys[0].start(), @part))
         and start_on_earlier_work(@journeys)
     } else {
       @journeys.size == 1 and @journeys[0].part == @part
     }
 }
 
-fn keep(part: Part, thread: Thread?) -> Kept {
+fn keep(part: Part, thread: Thread?, edge: [Stitch]) -> Kept {
   proved require parts.is_connected(part) and every s in part { s.is_in_range() }
   proved require every s: Stitch { part.count_of(s) <= 1 }
-  claim result.part == part and result.suits(thread)
+  proved require every s in edge { part.has(s) }
+  claim result.part == part and result.suits(thread, edge)
   claim never panics
   claim terminates
 
+  from: Hole? = if edge.is_empty() { none } else { pieces.top_of(edge) }
   var journeys = List<Journey>()
   if thread is some(cut) and not cut.fits(part) {
-    split = pieces.split(part, cut)
+    split = pieces.split(part, cut, from)
     for done, piece in split {
       invariant journeys.size == done and every i, journey in journeys {
         journey.part == split[i].stitches and journey.start() == split[i].start
@@ -138,31 +143,57 @@ fn keep(part: Part, thread: Thread?) -> Kept {
       any i in 0..j { parts.has_end(split[i].stitches, split[j].start) }
     }
   } else {
-    journeys.push(Journey(part))
+    journeys.push(Journey(part, from))
   }
 
   Kept { part, journeys }
 }
 
-// Keeps the parts that have at least `min_stitches`, and splits those that don't fit the thread.
-pub fn make(pattern: Set<Stitch>, min_stitches: Int, thread: Thread? = none) -> Plan {
+spec fn has_outline(part: [Stitch], outline: Set<Stitch>) -> Bool {
+  any s in part { outline.has(s) }
+}
+
+// Keeps the parts that have at least `min_stitches` or some of the outline, and splits those that
+// don't fit the thread. Joined stitches share a thread, so what touches an outline is in its part.
+pub fn make(
+  pattern: Set<Stitch>,
+  min_stitches: Int,
+  thread: Thread? = none,
+  outline: Set<Stitch> = Set(),
+) -> Plan {
   proved require every s in pattern { s.is_in_range() }
+  proved require every s in outline { s.is_in_range() }
 
   // Every pattern gets a plan.
   claim never panics
   claim terminates
 
-  // Each side of the fabric gets one layer of thread on each of the pattern's stitches, unless that
-  // stitch is listed as dropped, and none anywhere else.
+  // Each side of the fabric gets one layer of thread on each stitch of the pattern or the outline,
+  // unless that stitch is listed as dropped, and none anywhere else.
   claim every s: Stitch, side: Side {
     result.kept.sum(kept => layers(kept.journeys, s, side))
         + result.dropped.sum(part => part.count_of(s))
-      == Int(pattern.has(s))
+      == Int(pattern.has(s) or outline.has(s))
   }
 
-  claim every kept in result.kept { kept.suits(thread) }
-  claim every kept in result.kept { kept.part.size >= min_stitches }
-  claim every part in result.dropped { part.size < min_stitches }
+  // The whole outline is sewn, and not twice where the pattern runs along it.
+  claim every s: Stitch, side: Side {
+    if outline.has(s) { result.kept.sum(kept => layers(kept.journeys, s, side)) == 1 }
+  }
+
+  claim every kept in result.kept { kept.suits(thread, kept.part.filter(s => outline.has(s))) }
+  claim every kept in result.kept {
+    kept.part.size >= min_stitches or has_outline(kept.part, outline)
+  }
+
+  claim every part in result.dropped { part.size < min_stitches and not has_outline(part, outline) }
+
+  // The parts with an outline come last.
+  claim every j in 0..result.kept.size {
+    every i in 0..j {
+      if has_outline(result.kept[i].part, outline) { has_outline(result.kept[j].part, outline) }
+    }
+  }
 
   // No stitch is listed twice, so a part's size is its true count of stitches.
   claim every kept in result.kept {
@@ -187,15 +218,17 @@ pub fn make(pattern: Set<Stitch>, min_stitches: Int, thread: Thread? = none) -> 
     every i in 0..j { parts.are_apart(result.dropped[i], result.dropped[j]) }
   }
 
-  var kept = List<Kept>(), dropped = List<Part>()
-  found = parts.find(pattern)
+  // With the outline's stitches first, its parts are found in the order of its own top holes.
+  found = if outline.is_empty() { parts.find(pattern) } else { parts.find(outline.union(pattern)) }
+  var kept = List<Kept>(), outlined = List<Kept>(), dropped = List<Part>()
   for done, part in found {
     invariant every s: Stitch, side: Side {
-      kept.sum(large => layers(large.journeys, s, side)) + dropped.sum(small => small.count_of(s))
+      (kept + outlined).sum(large => layers(large.journeys, s, side))
+          + dropped.sum(small => small.count_of(s))
         == found[..done].sum(earlier => earlier.count_of(s))
     }
 
-    invariant every large in kept {
+    invariant every large in kept + outlined {
       every i in done..found.size { parts.are_apart(large.part, found[i]) }
     }
 
@@ -204,8 +237,16 @@ pub fn make(pattern: Set<Stitch>, min_stitches: Int, thread: Thread? = none) -> 
     }
 
     prove every s: Stitch { part.count_of(s) == Int(part.has(s)) }
-    if part.size >= min_stitches { kept.push(keep(part, thread)) } else { dropped.push(part) }
+    edge = part.filter(s => outline.has(s))
+    if not edge.is_empty() {
+      outlined.push(keep(part, thread, edge))
+    } else if part.size >= min_stitches {
+      kept.push(keep(part, thread, edge))
+    } else {
+      dropped.push(part)
+    }
   }
 
+  kept.append(outlined)
   Plan { kept, dropped }
 }
