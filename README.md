@@ -36,6 +36,27 @@ large one.
 The exit code is 2 for a mistake in the command or a chart, or a file in the way, and 1 if the output
 can't be written.
 
+### Sewing an outline
+
+The pictures shade the acorn, but on cloth it's only stars. `--outline` sews a line around a shape
+or a region chart:
+
+    tmp/blackwork examples/stars.motif --region examples/acorn.region --outline --out tmp/acorn
+
+That prints 23 journeys of stars, and then:
+
+    Journey 24: 274 stitches, from hole (13,0)
+
+The outline has a straight stitch along each side of a filled square that has no filled square
+beyond it, so it follows every step of the edge, and goes around each island and each gap. Outlines
+come after the other journeys, in the reading order of their top holes, and each starts at that
+hole. `--min-stitches` never drops one, and you get one even where none of the motif fits.
+
+**Whatever touches an outline is sewn with it,** since stitches that are joined share a thread. So
+journey 24 also has the stars that reach the acorn's edge, and a motif that's all joined up makes
+one part with its outline. Nothing in such a part is dropped, and where the motif runs along the
+edge, that stitch is sewn just once.
+
 ### Planning for your thread
 
 On 14-count fabric, that heart takes 4.45 m, plus the spare. To sew it with threads of 50 cm:
@@ -77,9 +98,9 @@ A journey's length is its stitches on both sides, plus the spare, rounded up to 
 
 A part that's too long is split into *pieces*, each a whole journey, out and home. `--min-stitches`
 judges the whole part, so no piece is dropped. Sew a part's pieces in order: the first starts at its
-top hole, and each of the others at a hole that you've already sewn. A piece's diagram shows the
-earlier pieces around it as faint lilac lines. On the map, pieces that touch have different colors,
-and the numbers of those that start at one hole are stacked there.
+top hole, or its outline's, and each of the others at a hole that you've already sewn. A piece's
+diagram shows the earlier pieces around it as faint lilac lines. On the map, pieces that touch have
+different colors, and the numbers of those that start at one hole are stacked there.
 
 ### Large patterns
 

@@ -3,6 +3,7 @@ import cli
 import io
 import system
 import ./chart
+import ./grid { Stitch }
 import ./motif
 import ./output
 import ./pattern
@@ -34,6 +35,7 @@ data Options {
   motif: cli.File,                // a chart of one repeat
   shape: Shape?,                  // fill a rectangle, oval, diamond or heart, sized in squares
   region: cli.File?,              // or fill the squares that this chart marks with #
+  outline: Bool,                  // sew a line around the edge of the shape or region too
   min_stitches: StitchCount = 1,  // drop the parts that have fewer stitches than this
   count: Count?,                  // give lengths for fabric with this many squares to the inch
   thread: Cut?,                   // split the parts that need a longer thread than this
@@ -48,6 +50,7 @@ Options is cli.Cli {
   motif as "MOTIF",
   shape as "-s --shape NAME:WxH",
   region as "-r --region FILE",
+  outline as "--outline",
   min_stitches as "-m --min-stitches N",
   count as "--count N",
   thread as "--thread CM",
@@ -84,7 +87,8 @@ fn run(options: Options) {
   cut = chosen_thread(options)
   repeat = read_chart(options.motif, motif.parse)
   area = chosen_region(options)
-  planned = plan.make(pattern.fill(repeat, area), options.min_stitches, cut)
+  outline = if options.outline { pattern.outline(area) } else { Set<Stitch>() }
+  planned = plan.make(pattern.fill(repeat, area), options.min_stitches, cut, outline)
   output.save(options.out.path(), area, planned, gauge)
   io.write_stdout(summary.text(planned, gauge))
 }

@@ -92,6 +92,7 @@ test "a wrong command line is explained" with scenarios {
     ("slope -s oval:4x4 -r corner -o out", "give either --shape or --region"),
     ("slope -s oval:4x4 -m -1 -o out", "can't be negative"),
     ("slope -s oval:0x4 -o out", "as in oval:40x30"),
+    ("slope -s oval:4x4 --outline=yes -o out", "--outline"),
     ("slope -s oval:4x4 --count 0 -o out", "from 1 to 100"),
     ("slope -s oval:4x4 --count 101 -o out", "from 1 to 100"),
     ("slope -s oval:4x4 --count 14.5 -o out", "--count"),
@@ -236,6 +237,165 @@ test "a part that just fits keeps its route, and one that's split starts at its 
     }
 
     expect saved("split/pattern.svg") == saved("whole/pattern.svg")
+  })
+}
+
+const plus_chart = ". . . . .\n\n. . . . .\n    |\n. .-.-. .\n    |\n. . . . .\n\n. . . . .\n"
+
+test "with --outline, the edge is the last journey, and is in every picture" with scenarios {
+  with_tool(() => {
+    write_file("plus", plus_chart)
+    expect run_command("plus --shape rectangle:4x4 --outline --out out") == CommandResult {
+      stdout: """
+        20 stitches in 2 journeys, 0 parts dropped
+        Journey 1: 4 stitches, from hole (1,2)
+        Journey 2: 16 stitches, from hole (0,0)
+
+        """,
+    }
+
+    expect saved("out/pattern.svg").contains("M44 44L60 44M44 44L44 60")
+    expect saved("out/map.svg").contains("d='M44 44L70 44M44 44L44 70")
+    expect saved("out/journey-002.svg").contains(">Journey 2: 16 stitches, from hole (0,0)</text>")
+
+    expect run_command("plus --shape rectangle:4x4 --out out") == CommandResult {
+      stdout: """
+        4 stitches in 1 journey, 0 parts dropped
+        Journey 1: 4 stitches, from hole (1,2)
+
+        """,
+    }
+
+    expect not saved("out/pattern.svg").contains("M44 44L")
+  })
+}
+
+test "an outline has a length, which is in the total" with scenarios {
+  with_tool(() => {
+    write_file("plus", plus_chart)
+    expect run_command("plus --shape rectangle:12x4 --count 14 --outline --out out")
+      == CommandResult {
+        stdout: """
+          44 stitches in 4 journeys, 0 parts dropped
+          Thread: 78 cm
+          Journey 1: 4 stitches, from hole (1,2), 17 cm
+          Journey 2: 4 stitches, from hole (5,2), 17 cm
+          Journey 3: 4 stitches, from hole (9,2), 17 cm
+          Journey 4: 32 stitches, from hole (0,0), 27 cm
+
+          """,
+      }
+  })
+}
+
+test "--min-stitches never drops an outline" with scenarios {
+  with_tool(() => {
+    write_file("plus", plus_chart)
+    expect run_command("plus --shape rectangle:4x4 --min-stitches 100 --outline --out out")
+      == CommandResult {
+        stdout: """
+          16 stitches in 1 journey, 1 part dropped
+          Journey 1: 16 stitches, from hole (0,0)
+          Dropped: 4 stitches at (2,1)-(2,2)
+
+          """,
+      }
+  })
+}
+
+// A motif of 8 squares by 8, with these lines of its chart in place of the empty ones.
+fn large_motif(at: Int, drawn: [Str]) -> Text {
+  lines = List.filled_by(
+    17,
+    y => drawn.get(y - at) else if y % 2 == 0 { ". . . . . . . . ." } else { "" },
+  )
+  lines.join("\n")
+}
+
+test "an outline follows a diamond's steps" with scenarios {
+  with_tool(() => {
+    write_file("sparse", large_motif(7, ["        |", ". . . .-.-. . . .", "        |"]))
+    expect run_command("sparse --shape diamond:8x8 --outline --out out") == CommandResult {
+      stdout: """
+        36 stitches in 2 journeys, 0 parts dropped
+        Journey 1: 4 stitches, from hole (3,4)
+        Journey 2: 32 stitches, from hole (3,0)
+
+        """,
+    }
+  })
+}
+
+test "a gap in the region has an outline of its own" with scenarios {
+  with_tool(() => {
+    write_file("plus", plus_chart)
+    write_file(
+      "frame",
+      ["############\n", "####....####\n", "############\n"].map(row => row.repeat(4)).join(""),
+    )
+    expect run_command("plus --region frame --outline --out out") == CommandResult {
+      stdout: """
+        96 stitches in 10 journeys, 0 parts dropped
+        Journey 1: 4 stitches, from hole (1,2)
+        Journey 2: 4 stitches, from hole (5,2)
+        Journey 3: 4 stitches, from hole (9,2)
+        Journey 4: 4 stitches, from hole (1,6)
+        Journey 5: 4 stitches, from hole (9,6)
+        Journey 6: 4 stitches, from hole (1,10)
+        Journey 7: 4 stitches, from hole (5,10)
+        Journey 8: 4 stitches, from hole (9,10)
+        Journey 9: 48 stitches, from hole (0,0)
+        Journey 10: 16 stitches, from hole (4,4)
+
+        """,
+    }
+  })
+}
+
+test "so has each island, even if none of the motif fits" with scenarios {
+  with_tool(() => {
+    write_file("speck", large_motif(1, [" \\"]))
+    write_file("islands", "...##\n#..#.\n")
+    expect run_command("speck --region islands --outline --out out") == CommandResult {
+      stdout: """
+        12 stitches in 2 journeys, 0 parts dropped
+        Journey 1: 8 stitches, from hole (3,0)
+        Journey 2: 4 stitches, from hole (0,1)
+
+        """,
+    }
+  })
+}
+
+test "an outline that's too long for the thread is split" with scenarios {
+  with_tool(() => {
+    write_file("plus", plus_chart)
+    expect run_command("plus -s rectangle:4x4 --outline --count 5 --thread 28 -o out")
+      == CommandResult {
+        stdout: """
+          20 stitches in 3 journeys, 0 parts dropped
+          Thread: 68 cm
+          Journey 1: 4 stitches, from hole (1,2), 20 cm
+          Journey 2: 4 stitches, from hole (0,0), 20 cm, piece 1 of 2
+          Journey 3: 12 stitches, from hole (0,1), 28 cm, piece 2 of 2
+
+          """,
+      }
+  })
+}
+
+test "a motif that touches the outline shares its thread, and no stitch is sewn twice"
+    with scenarios {
+  with_tool(() => {
+    write_file("grid", ".-.\n|\n. .\n")
+    (name, count) = each(("slope", 8), ("grid", 7))
+    expect run_command("{name} -s rectangle:2x1 -m 100 --outline -o out") == CommandResult {
+      stdout: """
+        {count} stitches in 1 journey, 0 parts dropped
+        Journey 1: {count} stitches, from hole (0,0)
+
+        """,
+    }
   })
 }
 

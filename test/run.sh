@@ -12,6 +12,7 @@ test "$code" = 2
 grep -q 'no such file or folder' err
 
 "$PROGRAM" --help | grep -q usage
+"$PROGRAM" --help | grep -q -e '--outline  '
 
 # A copied and moved folder is still the program's own, but a pipe isn't, and mustn't hang the run.
 cp -r pictures copied
