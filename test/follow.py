@@ -54,6 +54,21 @@ def expected_pattern(motif, squares, across, down):
     return {s for s in stamped if squares & set.intersection(*(around(*hole) for hole in s))}
 
 
+def expected_edge(squares):
+    """Goes around each square, and keeps the sides that have no filled square beyond them."""
+    return {
+        stitch(a, b)
+        for x, y in squares
+        for beyond, a, b in [
+            ((x, y - 1), (x, y), (x + 1, y)),
+            ((x + 1, y), (x + 1, y), (x + 1, y + 1)),
+            ((x, y + 1), (x + 1, y + 1), (x, y + 1)),
+            ((x - 1, y), (x, y + 1), (x, y)),
+        ]
+        if beyond not in squares
+    }
+
+
 def is_in_shape(outline, u, v):
     """`u` and `v` run from -1 to 1. Returns None for a point that's too close to a heart's edge."""
     if outline == "heart":
@@ -66,6 +81,10 @@ def is_in_shape(outline, u, v):
 
 def holes_of(stitches):
     return {hole for s in stitches for hole in s}
+
+
+def top_hole(stitches):
+    return min(holes_of(stitches), key=lambda hole: hole[::-1])
 
 
 def length(stitches, thread):
@@ -314,7 +333,8 @@ def stitches(count):
     return counted(count, "stitch", "stitches")
 
 
-def run(motif, thread, *options):
+def run(motif, thread, is_outlined, *options):
+    options += ("--outline",) if is_outlined else ()
     if thread:
         options += ("--count", str(thread.count))
         options += ("--spare", str(thread.spare)) if thread.spare != 15 else ()
@@ -324,7 +344,7 @@ def run(motif, thread, *options):
     return subprocess.check_output(command, text=True).splitlines()
 
 
-def sew_part(part, lines, journeys, thread):
+def sew_part(part, edge, lines, journeys, thread):
     """Sews the next journeys until the part is done, and adds them to `journeys`."""
     pieces, done = [], set()
     while done != part:
@@ -337,8 +357,8 @@ def sew_part(part, lines, journeys, thread):
         done |= sewn
 
     assert (len(pieces) == 1) == fits(part, thread)
-    if len(pieces) > 1:
-        assert pieces[0][1] == min(holes_of(part), key=lambda hole: hole[::-1])
+    if len(pieces) > 1 or part & edge:
+        assert pieces[0][1] == top_hole(part & edge or part)
     at = {}
     for place, (sewn, (x, y)) in enumerate(pieces, 1):
         line = f"Journey {len(journeys) + 1}: {stitches(len(sewn))}, from hole ({x},{y})"
@@ -352,14 +372,16 @@ def sew_part(part, lines, journeys, thread):
             at.setdefault(hole, []).append(sewn)
 
 
-def check_output(lines, pattern, squares, least, thread):
-    parts = sorted(connected_parts(pattern), key=lambda p: min((y, x) for s in p for x, y in s))
-    kept = [part for part in parts if len(part) >= least]
-    dropped = [part for part in parts if len(part) < least]
+def check_output(lines, pattern, squares, least, thread, is_outlined):
+    edge = expected_edge(squares) if is_outlined else set()
+    parts = connected_parts(pattern | edge)
+    parts.sort(key=lambda part: (bool(part & edge), top_hole(part & edge or part)[::-1]))
+    kept = [part for part in parts if len(part) >= least or part & edge]
+    dropped = [part for part in parts if len(part) < least and not part & edge]
     total = lines.pop(1) if thread else None
     journeys = []
     for part in kept:
-        sew_part(part, lines[1:], journeys, thread)
+        sew_part(part, edge, lines[1:], journeys, thread)
 
     assert len(lines) == 1 + len(journeys) + len(dropped)
     assert lines[0] == "{} in {}, {} dropped".format(
@@ -382,28 +404,29 @@ def check_output(lines, pattern, squares, least, thread):
     check_map(lines[0], squares, journeys, dropped)
 
 
-def check_chart(motif, squares, least, thread=None):
+def check_chart(motif, squares, least, thread=None, is_outlined=False):
     left, top = min(x for x, _ in squares), min(y for _, y in squares)
     right, bottom = max(x for x, _ in squares), max(y for _, y in squares)
     region = ["".join(".#"[(x, y) in squares] for x in range(right + 1)) for y in range(bottom + 1)]
     Path("region").write_text("\n".join(region))
-    lines = run(motif, thread, "-r", "region", "-m", str(least))
+    lines = run(motif, thread, is_outlined, "-r", "region", "-m", str(least))
     trimmed = {(x - left, y - top) for x, y in squares}
     pattern = expected_pattern(motif, trimmed, right - left + 1, bottom - top + 1)
-    check_output(lines, pattern, trimmed, least, thread)
+    check_output(lines, pattern, trimmed, least, thread, is_outlined)
 
 
-def check_shape(motif, outline, width, height, least, thread=None):
+def check_shape(motif, outline, width, height, least, thread=None, is_outlined=False):
     """Leaves out --min-stitches if `least` is None."""
     options = [] if least is None else ["--min-stitches", str(least)]
-    lines = run(motif, thread, "--shape", f"{outline}:{width}x{height}", *options)
+    lines = run(motif, thread, is_outlined, "--shape", f"{outline}:{width}x{height}", *options)
     squares = read_shading(ElementTree.parse("out/pattern.svg").getroot())
     everywhere = {(x, y) for x in range(width) for y in range(height)}
     assert squares and squares <= everywhere
     for x, y in everywhere:
         center = Fraction(2 * x + 1, width) - 1, Fraction(2 * y + 1, height) - 1
         assert is_in_shape(outline, *center) in [None, (x, y) in squares], f"square {x},{y} is wrong"
-    check_output(lines, expected_pattern(motif, squares, width, height), squares, least or 0, thread)
+    pattern = expected_pattern(motif, squares, width, height)
+    check_output(lines, pattern, squares, least or 0, thread, is_outlined)
 
 
 def random_motif(rng):
@@ -467,3 +490,22 @@ check_shape([line.ljust(13) for line in lattice], "heart", 48, 42, 4, Thread(14,
 
 # Over a thousand pieces have one stitch each, so eight meet at a hole, and most start at one.
 check_shape([".-.", "|X", ". ."], "oval", 19, 19, None, Thread(1, 15, 23))
+
+# The denser charts have a few small gaps, whose outlines the motif may join or leave apart.
+for case in range(150):
+    width, height, density = rng.randint(1, 14), rng.randint(1, 14), rng.choice([0.2, 0.6, 0.95])
+    squares = {(x, y) for x in range(width) for y in range(height) if rng.random() < density}
+    least, thread = rng.choice([1, 3, 6, 1000]), random_thread(rng) if case % 2 else None
+    print("case with an outline", case, flush=True)
+    check_chart(random_motif(rng), squares or {(0, 0)}, least, thread, is_outlined=True)
+
+for outline in ["rectangle", "oval", "diamond", "heart"]:
+    for width, height in [(1, 1), (12, 2), (15, 5), (20, 18)]:
+        print(outline, width, height, "with an outline", flush=True)
+        check_shape(random_motif(rng), outline, width, height, 5, is_outlined=True)
+
+# A post rises from a gap's top right corner, above the hole where the gap's outline has to start.
+post = [". . . . . .", "", ". . . . . .", "      |", *[". . . . . .", ""] * 3, ". . . . . ."]
+ring = {(x, y) for x in range(5) for y in range(5)} - {(2, 2)}
+for thread in [None, Thread(5, 0, 3)]:
+    check_chart(post, ring, 1, thread, is_outlined=True)

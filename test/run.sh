@@ -44,6 +44,14 @@ grep -qx '500,000 stitches in 1 journey, 0 parts dropped' summary
 grep -q '>500000</text>' pictures/journey-001.svg
 rm -r pictures
 
+# A checkerboard has the longest outline that there can be, and its squares all meet at corners.
+# Each of the 250,000 has four sides and a slope.
+row="$(yes '#.' | head -n 500 | tr -d '\n')"
+yes "$(printf '%s\n.%s' "$row" "$row")" | head -n 500 > checks
+timeout 60 "$PROGRAM" slope -r checks --outline -m 2000000 -o pictures > summary
+grep -qx 'Journey 1: 1,250,000 stitches, from hole (0,0)' summary
+rm -r pictures
+
 # Splitting the largest lattice has to take seconds, and not minutes.
 lattice="$(dirname "$0")/../examples/lattice.motif"
 timeout 60 "$PROGRAM" "$lattice" -s rectangle:1000x500 --count 14 --thread 50 -o pictures > summary
