@@ -53,14 +53,8 @@ pub fn outline(region: Region) -> Set<Stitch> {
   // It never sticks out or cuts a corner.
   claim every stitch in result { region.has_room_for(stitch) and not stitch.is_diagonal() }
 
-  // It has no loose end: wherever one of its stitches ends, another goes on.
-  claim every stitch in result {
-    every hole in [stitch.first, stitch.last()] {
-      any other: Stitch {
-        result.has(other) and other != stitch and other.touches(hole.x, hole.y)
-      }
-    }
-  }
+  // It has no loose end: no hole has just one of its stitches.
+  claim every hole: Hole { hole.stitches().count(stitch => result.has(stitch)) != 1 }
 
   var stitches = Set<Stitch>()
   for y in 0..region.height + 1 {

@@ -153,6 +153,12 @@ spec fn has_outline(part: [Stitch], outline: Set<Stitch>) -> Bool {
   any s in part { outline.has(s) }
 }
 
+spec fn are_all_apart(kept: [Kept]) -> Bool {
+  every j in 0..kept.size {
+    every i in 0..j { parts.are_apart(kept[i].part, kept[j].part) }
+  }
+}
+
 // Keeps the parts that have at least `min_stitches` or some of the outline, and splits those that
 // don't fit the thread. Joined stitches share a thread, so what touches an outline is in its part.
 pub fn make(
@@ -230,6 +236,21 @@ pub fn make(
 
     invariant every large in kept + outlined {
       every i in done..found.size { parts.are_apart(large.part, found[i]) }
+    }
+
+    invariant every large in kept + outlined {
+      large.suits(thread, large.part.filter(s => outline.has(s)))
+    }
+
+    invariant every large in kept { not has_outline(large.part, outline) }
+    invariant every large in outlined { has_outline(large.part, outline) }
+    invariant every s: Stitch {
+      if outline.has(s) { dropped.sum(small => small.count_of(s)) == 0 }
+    }
+
+    invariant are_all_apart(kept) and are_all_apart(outlined)
+    invariant every large in kept {
+      every other in outlined { parts.are_apart(large.part, other.part) }
     }
 
     invariant every small in dropped {
