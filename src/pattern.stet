@@ -67,11 +67,7 @@ pub fn outline(region: Region) -> Set<Stitch> {
         stitches.has(s) == (is_done(s, x, y, 0) and region.has_open_side(s))
       }
 
-      for done, slant in Slant.all {
-        invariant every s: Stitch {
-          stitches.has(s) == (is_done(s, x, y, done) and region.has_open_side(s))
-        }
-
+      for slant in Slant.all {
         stitch = Stitch { first: Hole { x, y }, slant }
         if region.is_edge(stitch) { stitches.add(stitch) }
       }

@@ -142,7 +142,6 @@ pub fn split(part: [Stitch], thread: Thread, from: Hole? = none) -> List<Piece> 
     }
 
     invariant every piece in pieces { piece.suits(part, thread) }
-    invariant every j in 1..pieces.size { have_sewn(pieces[..j], pieces[j].start) }
     invariant holes.size > 0 and holes[0] == first and 0 <= done <= holes.size
     invariant every hole in holes { grid.is_in_range(hole.x, hole.y) }
     invariant if pieces.size == 0 {

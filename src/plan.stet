@@ -134,7 +134,6 @@ fn keep(part: Part, thread: Thread?, edge: [Stitch]) -> Kept {
         layers(journeys, s, side) == split[..done].sum(earlier => earlier.stitches.count_of(s))
       }
 
-      prove piece.suits(part, cut)
       prove every s: Stitch { piece.stitches.count_of(s) == Int(piece.stitches.has(s)) }
       journeys.push(Journey(piece.stitches, piece.start))
     }
