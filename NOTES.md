@@ -25,8 +25,7 @@
 11. Splitting never changes the finished work: the same stitches are sewn, once on each side.
 12. If I sew a part's pieces in order, each after the first starts on work that I've already done.
 13. With `--outline`, the whole edge of my region gets sewn, whatever `--min-stitches` says.
-14. Without `--outline`, nothing that's printed or drawn for a plan is changed by there being such an
-    option.
+14. Without `--outline`, all that's printed and drawn for a plan is as it was before that option.
 
 ## Other rules
 - A stitch joins two neighboring holes, straight or diagonally. A longer line is several stitches.

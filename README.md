@@ -120,7 +120,8 @@ The densest motif has all four sides and both diagonals of every square. At the 
 
 A sparse motif can take longer, since each journey is a file: 250,000 of them took 15 to 50 seconds.
 With `--count 14 --thread 50`, the densest motif takes about as long as above, in under 0.7 GB, and
-the lattice on rectangle:1000x500 takes 2 seconds for its 5,018 journeys.
+the lattice on rectangle:1000x500 takes 2 seconds for its 5,018 journeys. `--outline` adds nothing
+to the densest motif, which has those stitches already.
 
 ### Your own files
 
@@ -158,6 +159,11 @@ centered on the region, and a stitch is kept if it crosses a filled square or ru
 - A rectangle, an oval or a diamond has just the squares whose centers are in it. Every shape, even
   a heart, is the same on the left and the right.
 - The pattern has just those stitches of the repeated motif that fit in the region.
+- The outline has just those sides of filled squares that have no filled square beyond them. It
+  never sticks out of the region, cuts a corner or has a loose end.
+- Each of the outline's stitches is covered exactly once on each side, whatever `--min-stitches`
+  says, and even if the motif has it too. The parts with an outline come last in the plan, and each
+  starts at the top hole of its outline's stitches, the leftmost if there are several.
 - Every pattern gets a plan. Finding its parts, splitting them and choosing their routes always
   ends, and never panics.
 - Each stitch is either covered exactly once on the front and once on the back, or is in exactly one
@@ -165,10 +171,10 @@ centered on the region, and a stitch is kept if it crosses a filled square or ru
 - Each journey is one unbroken thread that changes sides at every hole, never skips a hole, and ends
   where it began.
 - Each part and each journey is connected, and stitches that share a hole are always in one part.
-  Every dropped part is below the chosen count of stitches, and no other part is.
+  A part is dropped just if it's below the chosen count of stitches and has no outline.
 - A part has just one journey, unless it's too long for `--thread`. No journey is too long for it.
-- A split part's first piece starts at its top hole, the leftmost if there are several. Each later
-  one starts at a hole that an earlier piece of that part has sewn.
+- A split part's first piece starts at its top hole, or its outline's, the leftmost if there are
+  several. Each later one starts at a hole that an earlier piece of that part has sewn.
 - The length that's worked out for a journey's stitches is enough, with the spare, and a centimeter
   less isn't. A thread of 1 to 10,000 cm is accepted just if one diagonal stitch fits it.
 - A journey's arrows are numbered from 1, at its start. Following them covers each of its stitches
@@ -184,28 +190,30 @@ centered on the region, and a stitch is kept if it crosses a filled square or ru
 and end at lengths, and at lists of arrows, dashes and stitches between holes. They don't cover
 printing those or turning them into SVG, or the code that passes each step's answer to the next.
 They assume that memory doesn't run out, and that Stet's library does what it says. Only planning
-and numbering are proved never to panic: the rules for charts, shapes, the pattern and lengths say
-that any answer they give is right. No rule rests on a check at run time: the needle still checks
-each route, but that's proved to pass.
+and numbering are proved never to panic: the rules for charts, shapes, the pattern, the outline and
+lengths say that any answer they give is right. No rule rests on a check at run time: the needle
+still checks each route, but that's proved to pass.
 
 **Only tested:**
-- the command line, a heart's outline, and the wording and position of a chart's mistakes;
+- the command line, a heart's shape, and the wording and position of a chart's mistakes;
 - that a shape within the limit is accepted, and that a refusal is quick and leaves the folder alone;
 - which route is chosen, which passes count as side branches, and where the way home begins;
 - that no two pieces that share a hole would fit one thread, that a straight line takes the fewest
   threads, and how full and compact the pieces are;
-- the printed list and its order, and all that's drawn in the pictures;
+- the printed list and its order, including that of several outlines, and all that's drawn in the
+  pictures;
+- that an outline changes nothing about the parts that don't touch it;
 - that the checksum test reads the right file and shows an edit or a new name, and which files are
   in the way;
 - the rest of the folder's handling, including two runs at once, an edit during a run, a kill, a
   failing disk and a power cut.
 
-test/follow.py runs the built program on 300 random region charts, half of them with `--count`, 60
-shapes and seven large patterns, and compares what it prints and draws with a model of its own. It
-sews each diagram by its numbers, and reads its ring, dashes, colors and earlier stitches. It also
-reads the map's journeys, numbers and dotted parts, and checks that no number hides another and no
-row's number is cut off. It measures each journey from its arrows, and holds each split to the rules
-above.
+test/follow.py runs the built program on 450 random region charts, half of them with `--count` and a
+third with `--outline`, 76 shapes and seven large patterns, and compares what it prints and draws
+with a model of its own. It sews each diagram by its numbers, and reads its ring, dashes, colors and
+earlier stitches. It also reads the map's journeys, numbers and dotted parts, and checks that no
+number hides another and no row's number is cut off. It measures each journey from its arrows, and
+holds each split to the rules above.
 
 test/dashes.py checks that no dotted path in the largest maps has over a million dots, past which
 Chromium would draw it solid.

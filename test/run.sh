@@ -44,8 +44,8 @@ grep -qx '500,000 stitches in 1 journey, 0 parts dropped' summary
 grep -q '>500000</text>' pictures/journey-001.svg
 rm -r pictures
 
-# A checkerboard has the longest outline that there can be, and its squares all meet at corners.
-# Each of the 250,000 has four sides and a slope.
+# A checkerboard's outline is about as long as any can be. Its 250,000 squares all meet at corners,
+# and each has four sides and a slope.
 row="$(yes '#.' | head -n 500 | tr -d '\n')"
 yes "$(printf '%s\n.%s' "$row" "$row")" | head -n 500 > checks
 timeout 60 "$PROGRAM" slope -r checks --outline -m 2000000 -o pictures > summary
