@@ -158,12 +158,14 @@ centered on the region, and a stitch is kept if it crosses a filled square or ru
 - No region's width times its height is over 500,000, whether it's from a chart or a shape.
 - A rectangle, an oval or a diamond has just the squares whose centers are in it. Every shape, even
   a heart, is the same on the left and the right.
-- The pattern has just those stitches of the repeated motif that fit in the region.
+- The region is filled with just those stitches of the repeated motif that fit in it.
 - The outline has just those sides of filled squares that have no filled square beyond them. It
   never sticks out of the region, cuts a corner or has a loose end.
 - Each of the outline's stitches is covered exactly once on each side, whatever `--min-stitches`
-  says, and even if the motif has it too. The parts with an outline come last in the plan, and each
-  starts at the top hole of its outline's stitches, the leftmost if there are several.
+  says, and even if the motif has it too.
+- The parts with an outline come last, and each starts at its outline's top hole, the leftmost if
+  there are several. Where the motif touches an outline, they're one part, so the outline's own
+  stitches may not be the last that you sew.
 - Every pattern gets a plan. Finding its parts, splitting them and choosing their routes always
   ends, and never panics.
 - Each stitch is either covered exactly once on the front and once on the back, or is in exactly one
@@ -171,28 +173,33 @@ centered on the region, and a stitch is kept if it crosses a filled square or ru
 - Each journey is one unbroken thread that changes sides at every hole, never skips a hole, and ends
   where it began.
 - Each part and each journey is connected, and stitches that share a hole are always in one part.
-  A part is dropped just if it's below the chosen count of stitches and has no outline.
+- A part is dropped just if it has fewer stitches than `--min-stitches`, and has no outline.
 - A part has just one journey, unless it's too long for `--thread`. No journey is too long for it.
 - A split part's first piece starts at its top hole, or its outline's, the leftmost if there are
   several. Each later one starts at a hole that an earlier piece of that part has sewn.
-- The length that's worked out for a journey's stitches is enough, with the spare, and a centimeter
-  less isn't. A thread of 1 to 10,000 cm is accepted just if one diagonal stitch fits it.
+- A journey's length covers its stitches on both sides and the spare. A centimeter less wouldn't.
+- A thread of 1 to 10,000 cm is accepted just if one diagonal stitch and the spare fit it.
 - A journey's arrows are numbered from 1, at its start. Following them covers each of its stitches
   once on each side, and nothing else. The dashes are the thread that this leaves on the back, and
   what's "already sewn" on the way home is what the way out's arrows sewed.
 
 **Proved** of the folder:
-- No name is removed unless the checksum test has passed for it, and the only way that a run writes a
-  file is one that fails if the name is taken.
+- A run removes a file only after the checksum test has passed for its name. That this test tells
+  your files from a run's is only tested.
+- A run never writes over a file: saving fails if the name is taken.
 - A run that's refused for a file in its way has removed nothing and saved nothing.
 
-**Where the proofs stop.** The stitches' proofs begin at a chart's text or a shape's name and size,
-and end at lengths, and at lists of arrows, dashes and stitches between holes. They don't cover
-printing those or turning them into SVG, or the code that passes each step's answer to the next.
-They assume that memory doesn't run out, and that Stet's library does what it says. Only planning
-and numbering are proved never to panic: the rules for charts, shapes, the pattern, the outline and
-lengths say that any answer they give is right. No rule rests on a check at run time: the needle
-still checks each route, but that's proved to pass.
+**Where the proofs stop.**
+- They begin at a chart's text or a shape's name and size, and end at lengths, and at lists of
+  arrows, dashes and stitches. They don't cover numbering the journeys, printing or drawing, or the
+  code that passes each step's answer to the next.
+- Their lengths are for flat fabric. The thread that goes through its thickness has to come out of
+  your spare.
+- Only planning and numbering the arrows are proved never to panic. For charts, shapes, filling,
+  the outline and lengths, what's proved is that any answer is right.
+- They assume that memory doesn't run out, and that Stet's library does what it says.
+
+No rule rests on a check at run time. Each route is still checked, but that's proved to pass.
 
 **Only tested:**
 - the command line, a heart's shape, and the wording and position of a chart's mistakes;
