@@ -1,11 +1,7 @@
 # Notes
 
 ## Open questions
-- Should an outline have a thread of its own even where the motif touches it? The ticket has it sewn
-  last, but rule 3 says that joined stitches share a thread, and the ticket makes no exception. So
-  for now the rule wins: an outline and all that's joined to it are one part. That part is listed
-  last, but within it the outline's stitches aren't sewn last. With a motif that's all joined up,
-  such as the lattice, that's the whole work. A separate thread would need an exception to rule 3.
+None.
 
 ## Rules that must always hold
 1. The back looks like the front: every stitch is sewn exactly once on each side, and no thread
@@ -25,7 +21,6 @@
 11. Splitting never changes the finished work: the same stitches are sewn, once on each side.
 12. If I sew a part's pieces in order, each after the first starts on work that I've already done.
 13. With `--outline`, the whole edge of my region gets sewn, whatever `--min-stitches` says.
-14. Without `--outline`, all that's printed and drawn for a plan is as it was before that option.
 
 ## Other rules
 - A stitch joins two neighboring holes, straight or diagonally. A longer line is several stitches.
@@ -37,6 +32,7 @@
 - Parts are listed in the reading order of their top holes, the leftmost if there are several, and a
   part's pieces are numbered together. Its first piece starts at that hole. A part that isn't split
   may start at another.
+- An outline and all that touches it are one part, so its own stitches needn't be sewn last.
 - Parts with an outline come after the others, and are ordered and started by the outline's top
   hole, whether they're split or not. That holds even if a motif that's joined to a gap's outline
   reaches higher. If a part has several outlines, the first one counts.

@@ -399,6 +399,35 @@ test "a motif that touches the outline shares its thread, and no stitch is sewn 
   })
 }
 
+test "stripes and their outline are one journey, if they just fit the thread" with scenarios {
+  with_tool(() => {
+    write_file("stripes", ". .\n|\n. .\n")
+    expect run_command("stripes --shape rectangle:12x5 --outline --count 14 --thread 48 --out out")
+      == CommandResult {
+        stdout: """
+          89 stitches in 1 journey, 0 parts dropped
+          Thread: 48 cm
+          Journey 1: 89 stitches, from hole (0,0), 48 cm
+
+          """,
+      }
+  })
+}
+
+test "a scrap that touches the outline is kept" with scenarios {
+  with_tool(() => {
+    write_file("speck", ". . .\n \\\n. . .\n\n. . .\n")
+    command = "speck --shape rectangle:2x2 --min-stitches 4 --out out"
+    expect run_command("{command} --outline") == CommandResult {
+      stdout: "9 stitches in 1 journey, 0 parts dropped\nJourney 1: 9 stitches, from hole (0,0)\n",
+    }
+
+    expect run_command(command) == CommandResult {
+      stdout: "0 stitches in 0 journeys, 1 part dropped\nDropped: 1 stitch at (0,0)-(1,1)\n",
+    }
+  })
+}
+
 // A chart with a margin, and a square in two opposite corners of a rectangle of this size.
 fn corners_chart(width: Int, height: Int) -> Text {
   "....\n..#{"\n".repeat(height - 1)}{" ".repeat(width + 1)}#...\n....\n"
