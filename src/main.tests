@@ -166,6 +166,29 @@ test "a line is split into threads that it fills exactly" with scenarios {
   })
 }
 
+test "--help says that the spare has to cover the fabric's thickness" with scenarios {
+  with_tool(() => {
+    help = run_command("--help").stdout.lines()
+    expect help.any(line => line.contains("--spare CM") and line.contains("thickness"))
+  })
+}
+
+test "lengths leave the thickness to the spare, even on fine fabric" with scenarios {
+  with_tool(() => {
+    write_file("line", line_chart)
+    expect run_command("line --shape rectangle:818x2 --count 32 --thread 100 --spare 35 --out out")
+      == CommandResult {
+        stdout: """
+          818 stitches in 2 journeys, 0 parts dropped
+          Thread: 200 cm
+          Journey 1: 409 stitches, from hole (0,1), 100 cm, piece 1 of 2
+          Journey 2: 409 stitches, from hole (409,1), 100 cm, piece 2 of 2
+
+          """,
+      }
+  })
+}
+
 test "--min-stitches judges whole parts" with scenarios {
   with_tool(() => {
     expect run_command("slope -s rectangle:4x4 -m 4 --count 5 --thread 18 -o out")
