@@ -88,13 +88,28 @@ This prints:
 |-|-|-|
 | `--count N` | Squares to the inch. By itself, it only adds the lengths | 1 to 100 |
 | `--thread CM` | The longest thread that you'll cut | 1 to 10,000 |
-| `--spare CM` | What each thread needs for its ends and the needle, 15 by default | 0 to 100 |
+| `--spare CM` | What each thread needs for its ends, the needle and the fabric's thickness, 15 by default | 0 to 100 |
 
 `--thread` and `--spare` need `--count`. A thread that's too short for one diagonal stitch is
 refused, and the message gives the shortest that would do.
 
 A journey's length is its stitches on both sides, plus the spare, rounded up to a whole centimeter.
-**Lengths ignore the fabric's thickness,** so on thick fabric, allow more spare.
+
+**Lengths ignore the fabric's thickness, so the spare has to cover it.** Each stitch takes the thread
+through the cloth twice. On top of what you allow for the ends and the needle, a journey needs:
+
+    2 × its stitches × the thickness
+
+That grows with the count and with the thread, since both put more stitches in a journey. So it
+matters on fine fabric, and not only on thick. With `--count 32 --thread 100`, the heart has a
+journey of 432 stitches. If the cloth is 0.3 mm thick, its 864 passes take 26 cm, and with the usual
+spare of 15, the thread runs out. A spare of 40 serves:
+
+    tmp/blackwork examples/lattice.motif --shape heart:48x42 --min-stitches 4 \
+      --count 32 --thread 100 --spare 40 --out tmp/heart
+
+Now no journey has over 310 stitches. They take 19 cm for the thickness, which leaves 21 for the
+ends and the needle.
 
 A part that's too long is split into *pieces*, each a whole journey, out and home. `--min-stitches`
 judges the whole part, so no piece is dropped. Sew a part's pieces in order: the first starts at its

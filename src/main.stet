@@ -39,7 +39,7 @@ data Options {
   min_stitches: StitchCount = 1,  // drop the parts that have fewer stitches than this
   count: Count?,                  // give lengths for fabric with this many squares to the inch
   thread: Cut?,                   // split the parts that need a longer thread than this
-  spare: Spare?,                  // allow this for each thread's ends and needle (15 by default)
+  spare: Spare?,                  // to cover ends, needle and fabric's thickness (15 by default)
   out: cli.File,                  // the folder for the pictures
 }
   where (shape is none) != (region is none), "give either --shape or --region",

@@ -6,6 +6,7 @@ import server/scenarios {
 }
 import sim
 
+const lattice: [u8] = embed "../examples/lattice.motif"
 const vine: [u8] = embed "../examples/vine.motif"
 
 fn with_tool(scene: fn()) {
@@ -186,6 +187,16 @@ test "lengths leave the thickness to the spare, even on fine fabric" with scenar
 
           """,
       }
+  })
+}
+
+test "the README's spare covers the heart's ends, and cloth that's 0.3 mm thick" with scenarios {
+  with_tool(() => {
+    write_file("lattice", lattice)
+    outcome = run_command("lattice -s heart:48x42 -m 4 --count 32 --thread 100 --spare 40 -o out")
+    journeys = outcome.stdout.lines().filter(line => line.starts_with("Journey"))
+    sizes = journeys.filter_map(line => line.words().get(2)?.to_int())
+    expect sizes.sum() == 991 and sizes.all(size => 15 + 2 * F64(size) * 0.03 <= 40)
   })
 }
 

@@ -5,7 +5,8 @@ pub type Count = Int where 1 <= it <= 100, "has to be from 1 to 100"
 pub type Spare = Int where 0 <= it <= 100, "has to be from 0 to 100"
 pub type Cut = Int where 1 <= it <= 10_000, "has to be from 1 to 10,000"
 
-// The fabric has `count` squares to the inch, and each thread needs `spare` for its ends.
+// The fabric has `count` squares to the inch, and each thread needs `spare` for its ends and for
+// the fabric's thickness.
 pub data Gauge { count: Count, spare: Spare }
 
 pub data Tally { straight: Size = 0, diagonal: Size = 0 }
