@@ -448,6 +448,20 @@ test "stripes and their outline are one journey, if they just fit the thread" wi
   })
 }
 
+test "bands inside an outline take few more threads than their length calls for" with scenarios {
+  (chart, options, most) = each(
+    // It calls for 9.
+    (". . .\n \\ /\n. . .\n\n. . .\n", "--shape rectangle:80x60 --thread 80", 10),
+    (". .\n|\n. .\n", "--shape rectangle:200x200 --thread 200", 38),  // It calls for 35.
+  )
+
+  with_tool(() => {
+    write_file("bands", chart)
+    outcome = run_command("bands {options} --outline --count 32 --out out")
+    expect outcome.exit_code == 0 and outcome.stdout.count("Journey") <= most
+  })
+}
+
 test "a scrap that touches the outline is kept" with scenarios {
   with_tool(() => {
     write_file("speck", ". . .\n \\\n. . .\n\n. . .\n")
