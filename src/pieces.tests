@@ -1,11 +1,17 @@
+import random
 import ./motif
 import ./pattern
-import ./region { Shape }
-import ./samples { Sample, Spool, holding, repeated, scattered }
+import ./region { Outline, Shape }
+import ./samples { Sample, Spool, comb, holding, repeated, scattered }
 import ./thread { Gauge }
 
 fn holes_of(stitches: [Stitch]) -> Set<Hole> {
   Set.of(stitches.map(stitch => stitch.first) + stitches.map(stitch => stitch.last()))
+}
+
+// How many threads the length of the part's stitches calls for.
+fn called_for(part: [Stitch], thread: Thread) -> Int {
+  Gauge { ..thread.gauge, spare: 0 }.length(part).ceil_div(thread.cm - thread.gauge.spare)
 }
 
 // Checks the rules that every split has to keep, by lengths and not by `Thread.add`.
@@ -13,6 +19,7 @@ fn check_split(part: [Stitch], thread: Thread, from: Hole? = none) {
   pieces = split(part, thread, from)
   sewn = pieces.flat_map(piece => piece.stitches)
   expect sewn.size == part.size and Set.of(sewn) == Set.of(part)
+  expect pieces.size <= 2 * called_for(part, thread)
   if from is some(chosen) {
     expect pieces[0].start == chosen
   } else {
@@ -32,7 +39,7 @@ fn check_split(part: [Stitch], thread: Thread, from: Hole? = none) {
   }
 }
 
-test "any part's pieces fit, start on earlier work and couldn't share a thread" (
+test "any part's pieces fit, start on earlier work, couldn't share a thread and are few" (
   samples: List<Sample>,
   spool: Spool,
 ) {
@@ -52,6 +59,35 @@ test "so do those of dense, open and branching patterns" {
   chart = each(lattice, vine, ".-.\n|X\n. .", ".-. .\n|\n. .-.")
   for part in parts.find(repeated(chart, 17, 12)) {
     for room in [2, 3, 7, 20, 60] { check_split(part, holding(room)) }
+  }
+}
+
+// These tests draw from a seed, since generated numbers lean toward small ones, and only a large
+// part can waste many threads. On 5-count fabric, a centimeter has room for about one stitch.
+fn any_thread(edit rng: random.Rng) -> Thread {
+  room = 2 + rng.below(if rng.below(3) == 0 { 20 } else { 400 })
+  Thread(Gauge { count: 5, spare: 15 }, 15 + room)
+}
+
+test "so do those of any comb" (seed: u64) {
+  var rng = random.new(seed)
+  for part in parts.find(comb(edit rng)) { check_split(part, any_thread(edit rng)) }
+}
+
+const bands: List<Text> = [
+  ".-.\n\n. .",
+  ". .\n|\n. .",
+  ". .\n \\\n. .",
+  ". .\n /\n. .",
+  ". . .\n \\ /\n. . .\n\n. . .",
+]
+
+test "so do those of bands inside any outline" (seed: u64, outline: Outline) {
+  var rng = random.new(seed)
+  area = Shape { outline, width: 1 + rng.below(80), height: 1 + rng.below(80) }.region()
+  filled = pattern.fill(motif.parse(bands[rng.below(bands.size)]), area)
+  for part in parts.find(pattern.outline(area).union(filled)) {
+    check_split(part, any_thread(edit rng))
   }
 }
 

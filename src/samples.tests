@@ -1,4 +1,5 @@
 // Patterns for tests.
+import random
 import ./grid { Hole, Slant, Stitch }
 import ./motif
 import ./pattern
@@ -21,6 +22,38 @@ pub fn Spool.thread(self) -> Thread { Thread(Gauge { count: 7 + @count, spare: 0
 
 // Returns a thread with room for just this many straight stitches, from 2 to 60.
 pub fn holding(stitches: Int) -> Thread { Thread(Gauge { count: 5, spare: 0 }, stitches + 1) }
+
+// Adds a straight line, which runs in one of the eight ways from the hole. Returns its other holes.
+fn draw_line(edit stitches: Set<Stitch>, from: Hole, way: Int, size: Int) -> List<Hole> {
+  var hole = from, holes = List<Hole>()
+  for _ in 0..size {
+    stitch = hole.stitches()[way]
+    stitches.add(stitch)
+    hole = stitch.other_end(hole)
+    holes.push(hole)
+  }
+
+  holes
+}
+
+// Returns a comb with uneven teeth, and a few strays that run in any direction from any of its
+// holes. So it has long side branches, and may have loops.
+pub fn comb(edit rng: random.Rng) -> Set<Stitch> {
+  var stitches = Set<Stitch>()
+  spine = draw_line(edit stitches, Hole { x: 0, y: 0 }, rng.below(8), 1 + rng.below(60))
+  var holes = copy spine
+  way = rng.below(8)
+  longest = 1 + rng.below(100)
+  for hole in spine {
+    holes += draw_line(edit stitches, hole, way, rng.below(longest + 1))
+  }
+
+  for _ in 0..rng.below(5) {
+    holes += draw_line(edit stitches, holes[rng.below(holes.size)], rng.below(8), longest)
+  }
+
+  stitches
+}
 
 pub fn repeated(chart: Str, width: Int, height: Int) -> Set<Stitch> {
   pattern.fill(motif.parse(chart), Shape { outline: :rectangle, width, height }.region())

@@ -98,6 +98,10 @@ def fits(stitches, thread):
     return thread is None or thread.cut is None or length(stitches, thread) <= thread.cut
 
 
+def called_for(part, thread):
+    return math.ceil(Fraction(length(part, thread._replace(spare=0)), thread.cut - thread.spare))
+
+
 def connected_parts(pattern):
     at = {}
     for s in pattern:
@@ -357,6 +361,7 @@ def sew_part(part, edge, lines, journeys, thread):
         done |= sewn
 
     assert (len(pieces) == 1) == fits(part, thread)
+    assert len(pieces) == 1 or len(pieces) <= 2 * called_for(part, thread), "threads are wasted"
     if len(pieces) > 1 or part & edge:
         assert pieces[0][1] == top_hole(part & edge or part)
     at = {}
@@ -509,3 +514,7 @@ post = [". . . . . .", "", ". . . . . .", "      |", *[". . . . . .", ""] * 3, "
 ring = {(x, y) for x in range(5) for y in range(5)} - {(2, 2)}
 for thread in [None, Thread(5, 0, 3)]:
     check_chart(post, ring, 1, thread, is_outlined=True)
+
+# Each zigzag is a long side branch of the outline, and a thread has room for three.
+zigzag = [". . .", " \\ / ", ". . .", "     ", ". . ."]
+check_shape(zigzag, "rectangle", 80, 60, None, Thread(32, 15, 80), is_outlined=True)
