@@ -21,6 +21,8 @@ None.
 11. Splitting never changes the finished work: the same stitches are sewn, once on each side.
 12. If I sew a part's pieces in order, each after the first starts on work that I've already done.
 13. With `--outline`, the whole edge of my region gets sewn, whatever `--min-stitches` says.
+14. No part takes more than twice the threads that its length calls for: the length of its stitches
+    on both sides, divided by the thread less the spare, rounded up.
 
 ## Other rules
 - A stitch joins two neighboring holes, straight or diagonally. A longer line is several stitches.

@@ -117,6 +117,11 @@ top hole, or its outline's, and each of the others at a hole that you've already
 diagram shows the earlier pieces around it as faint lilac lines. On the map, pieces that touch have
 different colors, and the numbers of those that start at one hole are stacked there.
 
+A part's length *calls for* a number of threads: the length of its stitches on both sides, divided by
+the thread less the spare, rounded up. No part takes more than twice that, and most take little more
+than once. Stripes inside the outline of rectangle:200x200, with `--count 32 --thread 200`, call for
+35 threads and take 37.
+
 ### Large patterns
 
 Without `--thread`, a part is one thread however long it is. Its diagram is one file, and a browser
@@ -220,8 +225,9 @@ No rule rests on a check at run time. Each route is still checked, but that's pr
 - the command line, a heart's shape, and the wording and position of a chart's mistakes;
 - that a shape within the limit is accepted, and that a refusal is quick and leaves the folder alone;
 - which route is chosen, which passes count as side branches, and where the way home begins;
-- that no two pieces that share a hole would fit one thread, that a straight line takes the fewest
-  threads, and how full and compact the pieces are;
+- that no part takes more than twice the threads that its length calls for, that no two pieces that
+  share a hole would fit one thread, that a straight line takes the fewest threads, and how full and
+  compact the pieces are;
 - the printed list and its order, including that of several outlines, and all that's drawn in the
   pictures;
 - that an outline changes nothing about the parts that don't touch it;

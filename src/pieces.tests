@@ -2,7 +2,7 @@ import random
 import ./motif
 import ./pattern
 import ./region { Outline, Shape }
-import ./samples { Sample, Spool, comb, holding, repeated, scattered }
+import ./samples { Sample, Spool, comb, holding, repeated, scattered, subsets }
 import ./thread { Gauge }
 
 fn holes_of(stitches: [Stitch]) -> Set<Hole> {
@@ -59,6 +59,14 @@ test "so do those of dense, open and branching patterns" {
   chart = each(lattice, vine, ".-.\n|X\n. .", ".-. .\n|\n. .-.")
   for part in parts.find(repeated(chart, 17, 12)) {
     for room in [2, 3, 7, 20, 60] { check_split(part, holding(room)) }
+  }
+}
+
+// With room for under three stitches, a diagonal is over half a thread, and may be left by itself.
+test "so do those of every pattern in two squares, with the shortest threads" {
+  thread = Thread(Gauge { count: each(8, 11, 13, 15, 18), spare: 0 }, 1)
+  for stitches in subsets(repeated(".-.\n|X\n. .", 2, 1).keys()) {
+    for part in parts.find(stitches) { check_split(part, thread) }
   }
 }
 

@@ -18,6 +18,8 @@ pub fn Tally.of(stitches: [Stitch]) -> Tally {
   Tally { straight: stitches.size - diagonal, diagonal }
 }
 
+pub fn Tally.size(self) -> Int { @straight + @diagonal }
+
 pub spec fn Tally.counts(self, stitches: [Stitch]) -> Bool {
   @diagonal == diagonals(stitches) and @straight + @diagonal == stitches.size
 }
@@ -132,4 +134,11 @@ pub fn Thread.fits(self, stitches: [Stitch]) -> Bool {
   claim result == @is_enough(stitches)
 
   @add(Tally {}, Tally.of(stitches)) is not none
+}
+
+// Returns about how much of the thread the tally takes, where 1 is all but the spare. Only `add` is
+// exact enough to say what fits.
+pub fn Thread.share(self, tally: Tally) -> F64 {
+  squares = F64(tally.straight) + F64(tally.diagonal) * F64(2).sqrt()
+  squares * F64(units_per_stitch) / F64(@gauge.units_per_cm() * (@cm - @gauge.spare))
 }
