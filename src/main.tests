@@ -167,6 +167,22 @@ test "a line is split into threads that it fills exactly" with scenarios {
   })
 }
 
+test "the longest thread is still allowed" with scenarios {
+  with_tool(() => {
+    write_file("line", line_chart)
+    expect run_command("line --shape rectangle:3930x2 --count 1 --thread 10000 --out out")
+      == CommandResult {
+        stdout: """
+          3,930 stitches in 2 journeys, 0 parts dropped
+          Thread: 19,996 cm
+          Journey 1: 1,965 stitches, from hole (0,1), 9,998 cm, piece 1 of 2
+          Journey 2: 1,965 stitches, from hole (1965,1), 9,998 cm, piece 2 of 2
+
+          """,
+      }
+  })
+}
+
 test "--help says that the spare has to cover the fabric's thickness" with scenarios {
   with_tool(() => {
     help = run_command("--help").stdout.lines()

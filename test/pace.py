@@ -1,0 +1,60 @@
+#!/usr/bin/env python3
+"""Checks that the built program, $PROGRAM, takes about as long with any thread as with none.
+
+It compares processor time, so a slow or busy machine makes little difference.
+"""
+import os
+import random
+import shutil
+import subprocess
+from pathlib import Path
+
+# Splitting takes about as long as all the rest of a run, and the remainder is for noise.
+MOST_TIMES_AS_LONG = 4
+
+
+def seconds(*options):
+    before = os.times().children_user
+    command = [os.environ["PROGRAM"], "motif", "-r", "region", *options, "-o", "out"]
+    subprocess.run(command, check=True, stdout=subprocess.DEVNULL)
+    shutil.rmtree("out")
+    return os.times().children_user - before
+
+
+def check(name, squares, counts):
+    """Tries the longest thread, on fabric of each count."""
+    width, height = (max(square[axis] for square in squares) + 1 for axis in [0, 1])
+    rows = ("".join(".#"[(x, y) in squares] for x in range(width)) for y in range(height))
+    Path("region").write_text("\n".join(rows))
+    whole = seconds()
+    for count in counts:
+        split = seconds("--count", str(count), "--thread", "10000")
+        print(f"{name}, {count}-count: {split:.2f} s, against {whole:.2f} unsplit", flush=True)
+        assert split <= MOST_TIMES_AS_LONG * whole, "a long thread slows the run"
+
+
+def block(left, top, width, height):
+    return {(x, y) for x in range(left, left + width) for y in range(top, top + height)}
+
+
+def maze(rng, size):
+    squares, trail = {(0, 0)}, [(0, 0)]
+    while trail:
+        x, y = trail[-1]
+        steps = [(x + 2, y), (x - 2, y), (x, y + 2), (x, y - 2)]
+        steps = [to for to in steps if 0 <= min(to) and max(to) < size and to not in squares]
+        if steps:
+            to_x, to_y = rng.choice(steps)
+            squares |= {((x + to_x) // 2, (y + to_y) // 2), (to_x, to_y)}
+            trail.append((to_x, to_y))
+        else:
+            trail.pop()
+    return squares
+
+
+Path("motif").write_text(".-.\n|X\n. .\n")
+rng = random.Random(1)
+
+fork = block(0, 0, 40_000, 1) | block(20_000, 1, 1, 1) | block(20_000, 2, 15_000, 10)
+check("a fork", fork, [100])
+check("the largest maze", maze(rng, 699), [14])
