@@ -52,9 +52,25 @@ def maze(rng, size):
     return squares
 
 
+def corridors(rng):
+    """Returns a long hall, and corridors of any width that each open off it or an earlier one."""
+    length, top = rng.randint(3000, 8000), 2
+    squares, door = block(0, 0, length, 1), rng.randrange(length)
+    while len(squares) < 25_000:
+        width, height = rng.randint(500, 3000), rng.randint(1, 10)
+        left = max(door - rng.choice([0, rng.randrange(width)]), 0)
+        squares |= block(door, top - 1, 1, 1) | block(left, top, width, height)
+        door, top = left + rng.randrange(width), top + height + 1
+    return squares
+
+
 Path("motif").write_text(".-.\n|X\n. .\n")
 rng = random.Random(1)
 
 fork = block(0, 0, 40_000, 1) | block(20_000, 1, 1, 1) | block(20_000, 2, 15_000, 10)
 check("a fork", fork, [100])
 check("the largest maze", maze(rng, 699), [14])
+
+# A thread has room for some 2,000 stitches to each count, so these take from 2 to 60 threads.
+for case in range(6):
+    check(f"corridors {case}", corridors(rng), [1, rng.randint(2, 10), rng.randint(11, 30)])
