@@ -141,7 +141,8 @@ The densest motif has all four sides and both diagonals of every square. At the 
 A sparse motif can take longer, since each journey is a file: 250,000 of them took 15 to 50 seconds.
 With `--count 14 --thread 50`, the densest motif takes about as long as above, in under 0.7 GB, and
 the lattice on rectangle:1000x500 takes 2 seconds for its 5,018 journeys. `--outline` adds nothing
-to the densest motif, which has those stitches already.
+to the densest motif, which has those stitches already. The thread's length makes little difference
+to the time that splitting takes.
 
 ### Your own files
 
@@ -245,3 +246,6 @@ holds each split to the rules above.
 
 test/dashes.py checks that no dotted path in the largest maps has over a million dots, past which
 Chromium would draw it solid.
+
+test/pace.py checks that branching regions take at most four times as long with a long thread as with
+none. slow/pace.sh, which the gate doesn't run, tries more of them, and a 699x699 maze.

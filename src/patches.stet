@@ -58,9 +58,13 @@ fn stranded(uncut: Uncut, gone: Set<Stitch>, hole: Hole) -> Stitch? {
   if is_held { none } else { stitch }
 }
 
+// A longer side branch isn't taken along, and gets a patch from its own tip. Without this limit,
+// each stitch beside a patch could cost a search of a whole thread's length.
+const longest_twig = 32
+
 // Returns the stitch and all that has to go with it, and what a patch would then add up to. Returns
-// none if that wouldn't fit the thread, or would be more than `most` stitches, or would cut off a
-// patch that's waiting.
+// none if that's more than a twig, or wouldn't fit the thread or `most` stitches, or would cut off
+// a patch that's waiting.
 fn bundle(
   uncut: Uncut,
   waiting: Waiting,
@@ -85,7 +89,7 @@ fn bundle(
     next = stitches[done]
     tally = try thread.add(tally, Tally.of([next]))
     done += 1
-    if tally.size() > most { return none }
+    if tally.size() > most or done > longest_twig { return none }
     for hole in [next.first, next.last()] {
       if waiting.has(hole) and is_bare(uncut, gone, hole) { return none }
       loose = stranded(uncut, gone, hole) else continue

@@ -7,10 +7,14 @@ import os
 import random
 import shutil
 import subprocess
+import sys
 from pathlib import Path
 
 # Splitting takes about as long as all the rest of a run, and the remainder is for noise.
 MOST_TIMES_AS_LONG = 4
+
+# The full run takes over a minute, so it's left to slow/pace.sh.
+IS_FULL = sys.argv[1:] == ["--full"]
 
 
 def seconds(*options):
@@ -65,12 +69,12 @@ def corridors(rng):
 
 
 Path("motif").write_text(".-.\n|X\n. .\n")
-rng = random.Random(1)
 
 fork = block(0, 0, 40_000, 1) | block(20_000, 1, 1, 1) | block(20_000, 2, 15_000, 10)
 check("a fork", fork, [100])
-check("the largest maze", maze(rng, 699), [14])
+check("a maze", maze(random.Random(1), 699 if IS_FULL else 249), [14])
 
 # A thread has room for some 2,000 stitches to each count, so these take from 2 to 60 threads.
-for case in range(6):
+rng = random.Random(1)
+for case in range(12 if IS_FULL else 3):
     check(f"corridors {case}", corridors(rng), [1, rng.randint(2, 10), rng.randint(11, 30)])
