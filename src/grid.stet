@@ -75,6 +75,14 @@ pub spec fn Stitch.meets(self, other: Stitch) -> Bool {
   other.touches(@first.x, @first.y) or other.touches(@first.x + @slant.dx, @first.y + @slant.dy)
 }
 
+// The other stitch is the second diagonal of this one's square.
+pub spec fn Stitch.crosses(self, other: Stitch) -> Bool {
+  @slant.dx != 0
+    and @slant.dy != 0
+    and other.touches(@first.x + @slant.dx, @first.y)
+    and other.touches(@first.x, @first.y + @slant.dy)
+}
+
 pub spec fn Stitch.is_in_range(self) -> Bool {
   is_in_range(@first.x, @first.y) and is_in_range(@first.x + @slant.dx, @first.y + @slant.dy)
 }

@@ -1,6 +1,6 @@
 // Pictures of the whole region.
 import markup
-import ./grid { Hole }
+import ./grid { Hole, Stitch }
 import ./plan { Entry, Plan }
 import ./region { Region }
 import ./summary
@@ -63,10 +63,23 @@ fn next_shade(previous: Int, is_free: fn(Int) -> Bool) -> Int {
   shade
 }
 
-// Gives each journey a color that differs from the last one's, and from any at a hole that it
-// shares.
-fn colors_for(entries: [Entry]) -> List<Text> {
-  var colors = List<Text>(), taken = Set<(Hole, Int)>(), shade = -1
+spec fn touch(one: [Stitch], other: [Stitch]) -> Bool {
+  any a in one {
+    any b in other { a.meets(b) or a.crosses(b) }
+  }
+}
+
+// Gives each journey a shade that differs from the last one's, and from that of any that it
+// touches.
+fn shades_for(entries: [Entry]) -> List<Int> {
+  claim result.size == entries.size
+  claim every j in 0..entries.size {
+    every i in 0..j {
+      if touch(entries[i].journey.part, entries[j].journey.part) { result[i] != result[j] }
+    }
+  }
+
+  var shades = List<Int>(), taken = Set<(Hole, Int)>(), shade = -1
   for entry in entries {
     // Only pieces can share a hole.
     stitches = if entry.pieces > 1 { entry.journey.part[..] } else { [] }
@@ -76,11 +89,13 @@ fn colors_for(entries: [Entry]) -> List<Text> {
     })
 
     for hole in holes { taken.add((hole, shade)) }
-    colors.push(thread_color(shade))
+    shades.push(shade)
   }
 
-  colors
+  shades
 }
+
+fn colors_for(entries: [Entry]) -> List<Text> { shades_for(entries).map(thread_color) }
 
 // Shows where each journey goes and starts, and what was dropped.
 pub fn map(region: Region, plan: Plan) -> Text {

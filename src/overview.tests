@@ -50,19 +50,31 @@ test "a map's 360,600 dropped stitches are few enough to a path to be dotted" {
 
 fn check_colors(planned: Plan) {
   entries = planned.entries()
-  var seen = Map<(Hole, Text), Int>()
+  var seen = Map<(Int, Int, Text), Int>()
   for index, color in colors_for(entries) {
     expect thread_colors.has(color) and (entries[index].pieces == 1 or color != "#0b7285")
     for stitch in entries[index].journey.part {
-      for hole in [stitch.first, stitch.last()] {
-        expect seen.get_or_insert((hole, color), index) == index
+      // These are the stitch's ends and its middle, in half squares.
+      for step in 0..=2 {
+        x = 2 * stitch.first.x + step * stitch.slant.dx
+        y = 2 * stitch.first.y + step * stitch.slant.dy
+        expect seen.get_or_insert((x, y, color), index) == index
       }
     }
   }
 }
 
-test "pieces that share a hole have different colors" (samples: List<Sample>, spool: Spool) {
+test "journeys that share a hole or cross have different colors" (
+  samples: List<Sample>,
+  spool: Spool,
+) {
   check_colors(plan.make(scattered(samples), 1, spool.thread()))
+  check_colors(plan.make(scattered(samples), 1))
+}
+
+test "so do those of woven patterns, split or not" (spool: Spool?) {
+  chart = each(". .\n X\n. .", ". . .\n X\n. . .\n   X\n. . .")
+  check_colors(plan.make(repeated(chart, 12, 9), 1, spool.map(one => one.thread())))
 }
 
 test "so do eight that meet at every hole" {

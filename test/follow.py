@@ -315,8 +315,9 @@ def check_map(title, squares, journeys, dropped):
         assert tag[0].get("fill") == path.get("stroke") not in dotted_colors
         _, top, _, bottom = box(tag[0])
         assert 21 < top and bottom <= fabric.ys[-1] + 44, "a number is on the ruler or off the page"
-        colored = {(hole, path.get("stroke")) for hole in holes_of(part)}
-        assert met.isdisjoint(colored), "pieces of one color share a hole"
+        middles = {((ax + bx) / 2, (ay + by) / 2) for (ax, ay), (bx, by) in part}
+        colored = {(point, path.get("stroke")) for point in holes_of(part) | middles}
+        assert met.isdisjoint(colored), "journeys of one color share a hole or cross"
         met |= colored
     for (column, row), stack in stacks.items():
         x, y = fabric.xs[column], fabric.ys[row]
