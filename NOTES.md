@@ -23,6 +23,7 @@ None.
 13. With `--outline`, the whole edge of my region gets sewn, whatever `--min-stitches` says.
 14. No part takes more than twice the threads that its length calls for: the length of its stitches
     on both sides, divided by the thread less the spare, rounded up.
+15. On the map, journeys that share a hole or cross never have the same color.
 
 ## Other rules
 - A stitch joins two neighboring holes, straight or diagonally. A longer line is several stitches.
@@ -50,7 +51,7 @@ None.
 - A split prefers full, compact patches. It leaves a thread partly unused sooner than cut off a
   twig or leave a scrap for the end, but a small piece is still possible.
 - On the map, the numbers of journeys that start at one hole are stacked there, lowest on top. No
-  piece is teal, which is too like the blue and the green.
+  piece is teal, which is too like the blue and the green, and a teal journey never crosses those.
 - A piece's diagram takes in up to one more square on each side, to show the earlier work that it
   joins. It never shows later pieces or other parts.
 - A route prefers to go straight, and to take the shorter ways first at a fork. Neither is promised,

@@ -29,6 +29,8 @@ and the map shows the rest. These pictures go in the `--out` folder, in place of
 | map.svg | Each journey in color, with its number where it starts. Dropped parts are dotted |
 | journey-001.svg, … | One journey, with a panel for the way out and one for the way home |
 
+On the map, any two journeys that share a hole or cross in a square have different colors.
+
 To sew a journey, come up at the tail of each numbered arrow in turn, and go down at its tip. After
 the last, cross the back to the hole where you began. A diagram grows with its part, so zoom in on a
 large one.
@@ -114,8 +116,8 @@ ends and the needle.
 A part that's too long is split into *pieces*, each a whole journey, out and home. `--min-stitches`
 judges the whole part, so no piece is dropped. Sew a part's pieces in order: the first starts at its
 top hole, or its outline's, and each of the others at a hole that you've already sewn. A piece's
-diagram shows the earlier pieces around it as faint lilac lines. On the map, pieces that touch have
-different colors, and the numbers of those that start at one hole are stacked there.
+diagram shows the earlier pieces around it as faint lilac lines. On the map, the numbers of pieces that
+start at one hole are stacked there.
 
 A part's length *calls for* a number of threads: the length of its stitches on both sides, divided by
 the thread less the spare, rounded up. No part takes more than twice that, and most take little more
@@ -203,6 +205,8 @@ centered on the region, and a stitch is kept if it crosses a filled square or ru
 - A journey's arrows are numbered from 1, at its start. Following them covers each of its stitches
   once on each side, and nothing else. The dashes are the thread that this leaves on the back, and
   what's "already sewn" on the way home is what the way out's arrows sewed.
+- Journeys that share a hole or cross in a square are given different places in the map's list of
+  colors. That the list has no color twice, and that the map is drawn from it, is only tested.
 
 **Proved** of the folder:
 - A run removes a file only after the checksum test has passed for its name. That this test tells
@@ -212,12 +216,12 @@ centered on the region, and a stitch is kept if it crosses a filled square or ru
 
 **Where the proofs stop.**
 - They begin at a chart's text or a shape's name and size, and end at lengths, and at lists of
-  arrows, dashes and stitches. They don't cover numbering the journeys, printing or drawing, or the
+  arrows, dashes, stitches and colors. They don't cover numbering the journeys, printing or drawing, or the
   code that passes each step's answer to the next.
 - Their lengths are for flat fabric. The thread that goes through its thickness has to come out of
   your spare.
 - Only planning and numbering the arrows are proved never to panic. For charts, shapes, filling,
-  the outline and lengths, what's proved is that any answer is right.
+  the outline, lengths and colors, what's proved is that any answer is right.
 - They assume that memory doesn't run out, and that Stet's library does what it says.
 
 No rule rests on a check at run time. Each route is still checked, but that's proved to pass.

@@ -45,14 +45,24 @@ const thread_colors: List<Text> = [
 
 const usual_colors = 7
 
-// This one is too like the blue and the green to be told apart where it touches them.
+// Teal is too like the blue and the green to be told apart where it touches them.
+const blue = 0
+const green = 2
 const teal = 5
+
+fn clashes(shade: Int, nearby: Set<Int>) -> Bool {
+  nearby.has(shade)
+    or (shade == teal and (nearby.has(blue) or nearby.has(green)))
+    or (nearby.has(teal) and (shade == blue or shade == green))
+}
 
 // Even one stitch to a thread doesn't use up the list, but nothing proves that no split could.
 fn thread_color(shade: Int) -> Text { thread_colors.get(shade) else "hsl({shade * 137},70%,35%)" }
 
 // Returns the next of the usual colors that's free, or else the first other one.
 fn next_shade(previous: Int, is_free: fn(Int) -> Bool) -> Int {
+  claim is_free(result)
+
   for step in 1..=usual_colors {
     shade = (previous + step) % usual_colors
     if shade != previous and is_free(shade) { return shade }
@@ -69,8 +79,73 @@ spec fn touch(one: [Stitch], other: [Stitch]) -> Bool {
   }
 }
 
-// Gives each journey a shade that differs from the last one's, and from that of any that it
-// touches.
+// A place where journeys can touch. A square is named by its top left hole.
+type Spot = hole(Hole) | square(Hole)
+
+spec fn Spot.is_on(self, s: Stitch) -> Bool {
+  match self {
+    :hole(hole) => s.touches(hole.x, hole.y)
+    :square(hole) =>
+      s.is_diagonal() and hole.y == s.first.y and hole.x == s.first.x + min(s.slant.dx, 0)
+  }
+}
+
+fn spots_of(stitches: [Stitch]) -> List<Spot> {
+  claim every s in stitches {
+    every spot: Spot {
+      if spot.is_on(s) { result.has(spot) }
+    }
+  }
+
+  claim every a in stitches {
+    every b: Stitch {
+      if b.meets(a) or b.crosses(a) {
+        any spot in result { spot.is_on(b) }
+      }
+    }
+  }
+
+  var spots = List<Spot>()
+  for stitch in stitches {
+    spots.push(:hole(stitch.first))
+    spots.push(:hole(stitch.last()))
+    if stitch.is_diagonal() {
+      spots.push(:square(stitch.first.moved(min(stitch.slant.dx, 0), 0)))
+    }
+  }
+
+  spots
+}
+
+// The shades that have been drawn at each spot.
+type Drawn = Map<Spot, List<Int>>
+
+spec fn has_shade(drawn: Drawn, spot: Spot, shade: Int) -> Bool {
+  drawn.has(spot) and drawn[spot].has(shade)
+}
+
+fn shades_at(drawn: Drawn, spots: [Spot]) -> Set<Int> {
+  claim every spot in spots {
+    every shade: Int {
+      if has_shade(drawn, spot, shade) { result.has(shade) }
+    }
+  }
+
+  var shades = Set<Int>()
+  for spot in spots { shades.extend(drawn.get(spot) else continue) }
+  shades
+}
+
+fn draw(edit drawn: Drawn, spots: [Spot], shade: Int) {
+  claim every spot: Spot, other: Int {
+    has_shade(drawn, spot, other)
+      == (has_shade(old drawn, spot, other) or (other == shade and spots.has(spot)))
+  }
+
+  for spot in spots { drawn.get_or_insert(spot, []).push_unique(shade) }
+}
+
+// Gives each journey a shade that's unlike the last one's, and that of any journey that it touches.
 fn shades_for(entries: [Entry]) -> List<Int> {
   claim result.size == entries.size
   claim every j in 0..entries.size {
@@ -79,16 +154,30 @@ fn shades_for(entries: [Entry]) -> List<Int> {
     }
   }
 
-  var shades = List<Int>(), taken = Set<(Hole, Int)>(), shade = -1
-  for entry in entries {
-    // Only pieces can share a hole.
-    stitches = if entry.pieces > 1 { entry.journey.part[..] } else { [] }
-    holes = stitches.flat_map(stitch => [stitch.first, stitch.last()])
+  var shades = List<Int>(), drawn = Drawn(), shade = -1
+  for done, entry in entries {
+    invariant shades.size == done
+    invariant every i in 0..done {
+      every s in entries[i].journey.part {
+        every spot: Spot {
+          if spot.is_on(s) { has_shade(drawn, spot, shades[i]) }
+        }
+      }
+    }
+
+    invariant every j in 0..done {
+      every i in 0..j {
+        if touch(entries[i].journey.part, entries[j].journey.part) { shades[i] != shades[j] }
+      }
+    }
+
+    spots = spots_of(entry.journey.part)
+    nearby = shades_at(drawn, spots)
     shade = next_shade(shade, other => {
-      not holes.any(hole => other == teal or taken.has((hole, other)))
+      not clashes(other, nearby) and (other != teal or entry.pieces == 1)
     })
 
-    for hole in holes { taken.add((hole, shade)) }
+    draw(edit drawn, spots, shade)
     shades.push(shade)
   }
 

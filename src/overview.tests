@@ -62,6 +62,12 @@ fn check_colors(planned: Plan) {
       }
     }
   }
+
+  for (x, y, color), _ in seen {
+    if color == "#0b7285" {
+      expect not seen.has((x, y, "#1d5bb8")) and not seen.has((x, y, "#17784a"))
+    }
+  }
 }
 
 test "journeys that share a hole or cross have different colors" (
@@ -82,7 +88,7 @@ test "so do eight that meet at every hole" {
   check_colors(plan.make(repeated(".-.\n|X|\n.-.", 12, 12), 1, one_stitch))
 }
 
-test "journeys that share no hole take the usual colors in turn" {
+test "journeys that don't touch take the usual colors in turn" {
   colors = colors_for(plan.make(repeated(". .\n|\n. .", 8, 1), 1).entries())
   expect colors == thread_colors[..7] + thread_colors[..2]
 }
