@@ -56,8 +56,13 @@ fn clashes(shade: Int, nearby: Set<Int>) -> Bool {
     or (nearby.has(teal) and (shade == blue or shade == green))
 }
 
-// Even one stitch to a thread doesn't use up the list, but nothing proves that no split could.
-fn thread_color(shade: Int) -> Text { thread_colors.get(shade) else "hsl({shade * 137},70%,35%)" }
+// Long pieces that are woven together can take hundreds of shades. Past the list, the three
+// channels have different primes for their periods, so no color comes round again for six million
+// shades. They stay dark enough for a white number.
+fn thread_color(shade: Int) -> Text {
+  rgb = (shade * 69 % 181) * 0x10000 + (shade * 41 % 151) * 0x100 + shade * 151 % 223
+  thread_colors.get(shade) else "#{rgb.hex(6)}"
+}
 
 // Returns the next of the usual colors that's free, or else the first other one.
 fn next_shade(previous: Int, is_free: fn(Int) -> Bool) -> Int {

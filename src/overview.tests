@@ -88,6 +88,14 @@ test "so do eight that meet at every hole" {
   check_colors(plan.make(repeated(".-.\n|X|\n.-.", 12, 12), 1, one_stitch))
 }
 
+// A color that's always written as #rrggbb can't be the same as another under two names.
+test "no two shades are one color, and none is that of the dropped parts" {
+  colors = List.filled_by(100_000, thread_color) + ["#77705f"]
+  expect Set.of(colors).size == colors.size
+  expect colors.all(color => color.size == 7 and color[1..].parse_digits(16) is not none)
+  expect colors.all(color => color == color.lower_ascii())
+}
+
 test "journeys that don't touch take the usual colors in turn" {
   colors = colors_for(plan.make(repeated(". .\n|\n. .", 8, 1), 1).entries())
   expect colors == thread_colors[..7] + thread_colors[..2]

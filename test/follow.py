@@ -519,3 +519,7 @@ for thread in [None, Thread(5, 0, 3)]:
 # Each zigzag is a long side branch of the outline, and a thread has room for three.
 zigzag = [". . .", " \\ / ", ". . .", "     ", ". . ."]
 check_shape(zigzag, "rectangle", 80, 60, None, Thread(32, 15, 80), is_outlined=True)
+
+# These long pieces cross so many others that they use up the map's list of colors.
+trellis = [". . .", " X   ", ". . .", "   X ", ". . ."]
+check_shape(trellis, "rectangle", 100, 100, None, Thread(14, 15, 50), is_outlined=True)
