@@ -146,6 +146,13 @@ the lattice on rectangle:1000x500 takes 2 seconds for its 5,018 journeys. `--out
 to the densest motif, which has those stitches already. The thread's length makes little difference
 to the time that splitting takes.
 
+**Long, thin pieces have large diagrams, and can fill your disk.** A piece's diagram shows all the
+earlier work in the rectangle around it, and a long diagonal band has a very large rectangle. Slopes
+(a motif of one `\`) with `--shape rectangle:1000x500 --outline --count 32 --thread 100` save 3.0 GB
+in 16 seconds, for 1,465 journeys. Without `--outline`, the bands aren't joined, and they save
+0.4 GB. Other bands can take more: a trellis of crossing diagonals, in the same outline with
+`--thread 200`, saved 4.8 GB.
+
 ### Your own files
 
 A run only removes a picture that's byte for byte as some run saved it under that name, which it
