@@ -97,8 +97,9 @@ refused, and the message gives the shortest that would do.
 
 A journey's length is its stitches on both sides, plus the spare, rounded up to a whole centimeter.
 
-**Lengths ignore the fabric's thickness, so the spare has to cover it.** Each stitch takes the thread
-through the cloth twice. On top of what you allow for the ends and the needle, a journey needs:
+**Lengths ignore the fabric's thickness, so the spare has to cover it.** Each stitch takes the
+thread through the cloth twice. On top of what you allow for the ends and the needle, a journey
+needs:
 
     2 × its stitches × the thickness
 
@@ -116,13 +117,13 @@ ends and the needle.
 A part that's too long is split into *pieces*, each a whole journey, out and home. `--min-stitches`
 judges the whole part, so no piece is dropped. Sew a part's pieces in order: the first starts at its
 top hole, or its outline's, and each of the others at a hole that you've already sewn. A piece's
-diagram shows the earlier pieces around it as faint lilac lines. On the map, the numbers of pieces that
-start at one hole are stacked there.
+diagram shows the earlier pieces around it as faint lilac lines. On the map, the numbers of pieces
+that start at one hole are stacked there.
 
-A part's length *calls for* a number of threads: the length of its stitches on both sides, divided by
-the thread less the spare, rounded up. No part takes more than twice that, and most take little more
-than once. Stripes inside the outline of rectangle:200x200, with `--count 32 --thread 200`, call for
-35 threads and take 37.
+A part's length *calls for* a number of threads: the length of its stitches on both sides, divided
+by the thread less the spare, rounded up. No part takes more than twice that, and most take little
+more than once. Stripes inside the outline of rectangle:200x200, with `--count 32 --thread 200`,
+call for 35 threads and take 37.
 
 ### Large patterns
 
@@ -223,8 +224,8 @@ centered on the region, and a stitch is kept if it crosses a filled square or ru
 
 **Where the proofs stop.**
 - They begin at a chart's text or a shape's name and size, and end at lengths, and at lists of
-  arrows, dashes, stitches and colors. They don't cover numbering the journeys, printing or drawing, or the
-  code that passes each step's answer to the next.
+  arrows, dashes, stitches and colors. They don't cover numbering the journeys, printing or drawing,
+  or the code that passes each step's answer to the next.
 - Their lengths are for flat fabric. The thread that goes through its thickness has to come out of
   your spare.
 - Only planning and numbering the arrows are proved never to panic. For charts, shapes, filling,
@@ -249,7 +250,7 @@ No rule rests on a check at run time. Each route is still checked, but that's pr
   failing disk and a power cut.
 
 test/follow.py runs the built program on 450 random region charts, half of them with `--count` and a
-third with `--outline`, 76 shapes and seven large patterns, and compares what it prints and draws
+third with `--outline`, 76 shapes and nine large patterns, and compares what it prints and draws
 with a model of its own. It sews each diagram by its numbers, and reads its ring, dashes, colors and
 earlier stitches. It also reads the map's journeys, numbers and dotted parts, and checks that no
 number hides another and no row's number is cut off. It measures each journey from its arrows, and
@@ -258,5 +259,5 @@ holds each split to the rules above.
 test/dashes.py checks that no dotted path in the largest maps has over a million dots, past which
 Chromium would draw it solid.
 
-test/pace.py checks that branching regions take at most four times as long with a long thread as with
-none. slow/pace.sh, which the gate doesn't run, tries more of them, and a 699x699 maze.
+test/pace.py checks that branching regions take at most four times as long with a long thread as
+with none. slow/pace.sh, which the gate doesn't run, tries more of them, and a 699x699 maze.

@@ -37,7 +37,7 @@ pub fn pattern(region: Region, plan: Plan) -> Text {
   svg.document("Blackwork pattern", swatch.width(), swatch.height(), body)
 }
 
-// Journeys take turns with the first few of these. The rest are for where many pieces meet.
+// Journeys take turns with the first few of these. The rest are for where many meet or cross.
 const thread_colors: List<Text> = [
   "#1d5bb8", "#c2530a", "#17784a", "#8a3aa8", "#b3203f", "#0b7285", "#7a5c00",
   "#1c1a17", "#e0409a", "#64a000", "#2a9fe0", "#c99700", "#7b6cf0", "#14246e", "#5e2f1c",
@@ -95,6 +95,7 @@ spec fn Spot.is_on(self, s: Stitch) -> Bool {
   }
 }
 
+// Returns the spots on the stitches. Any stitch that touches them is on one of those too.
 fn spots_of(stitches: [Stitch]) -> List<Spot> {
   claim every s in stitches {
     every spot: Spot {

@@ -186,9 +186,11 @@ fn place_to_wait(
   proved require every s in stitches { s.is_in_range() }
   claim never panics
 
-  // Near the end, filling it would only make a scrap of the rest.
+  // Topping up a patch that's nearly full would only give it a tail, and near the end it would make
+  // a scrap of the rest. The bound on threads needs both of these shares to be at least a half.
   is_near_end = waiting.is_empty() and uncut.size <= tally.size()
-  if thread.share(tally) > if is_near_end { 0.5 } else { 0.875 } { return none }
+  full_enough = if is_near_end { 0.5 } else { 0.875 }
+  if thread.share(tally) > full_enough { return none }
   for stitch in stitches {
     for hole in [stitch.first, stitch.last()] {
       if not is_bare(uncut, Set(), hole) { return hole }
