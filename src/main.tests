@@ -66,6 +66,20 @@ test "each journey is listed, and small parts are dropped and listed" with scena
   })
 }
 
+test "a chart may have a byte-order mark, CRLF, a blank line and other marks" with scenarios {
+  with_tool(() => {
+    write_file("cross", "\u{feff}\r\no +\r\n x\r\n+ o\r\n")
+    expect run_command("cross --shape oval:1x1 --out out") == CommandResult {
+      stdout: """
+        2 stitches in 2 journeys, 0 parts dropped
+        Journey 1: 1 stitch, from hole (0,0)
+        Journey 2: 1 stitch, from hole (1,0)
+
+        """,
+    }
+  })
+}
+
 test "a pattern with nothing left in it is still drawn" with scenarios {
   with_tool(() => {
     expect run_command("slope -s oval:1x1 -m 2 -o out") == CommandResult {
@@ -84,6 +98,14 @@ test "bad input is explained, and nothing is saved" with scenarios {
     expect run_command("slope -r slope -o out")
       == refusal("slope: line 2, column 2: expected # for a square to fill, or else . or a space")
     expect read_file("out/pattern.svg") is none
+  })
+}
+
+test "a mistake's line number counts the blank lines above the chart" with scenarios {
+  with_tool(() => {
+    write_file("broken", "\n.-.\n -\n. .\n")
+    expect run_command("broken --shape oval:4x4 --out out")
+      == refusal("broken: line 3, column 2: expected / or \\ or X or a space inside a square")
   })
 }
 
@@ -107,7 +129,7 @@ test "a wrong command line is explained" with scenarios {
 
   with_tool(() => {
     outcome = run_command(arguments)
-    expect outcome.exit_code == 2 and outcome.stderr.contains(message)
+    expect outcome.exit_code == 2 and outcome.stdout == "" and outcome.stderr.contains(message)
   })
 }
 
@@ -213,6 +235,35 @@ test "the README's spare covers the heart's ends, and cloth that's 0.3 mm thick"
     journeys = outcome.stdout.lines().filter(line => line.starts_with("Journey"))
     sizes = journeys.filter_map(line => line.words().get(2)?.to_int())
     expect sizes.sum() == 991 and sizes.all(size => 15 + 2 * F64(size) * 0.03 <= 40)
+  })
+}
+
+test "the README's heart is split into the pieces that it shows" with scenarios {
+  with_tool(() => {
+    write_file("lattice", lattice)
+    expect run_command("lattice -s heart:48x42 -m 4 --count 14 --thread 50 -o out")
+      == CommandResult {
+        stdout: """
+          991 stitches in 13 journeys, 2 parts dropped
+          Thread: 643 cm
+          Journey 1: 61 stitches, from hole (9,0), 43 cm, piece 1 of 13
+          Journey 2: 78 stitches, from hole (11,4), 50 cm, piece 2 of 13
+          Journey 3: 78 stitches, from hole (15,6), 50 cm, piece 3 of 13
+          Journey 4: 77 stitches, from hole (12,12), 50 cm, piece 4 of 13
+          Journey 5: 78 stitches, from hole (19,14), 50 cm, piece 5 of 13
+          Journey 6: 77 stitches, from hole (24,11), 50 cm, piece 6 of 13
+          Journey 7: 77 stitches, from hole (10,21), 50 cm, piece 7 of 13
+          Journey 8: 78 stitches, from hole (24,17), 50 cm, piece 8 of 13
+          Journey 9: 78 stitches, from hole (32,7), 50 cm, piece 9 of 13
+          Journey 10: 78 stitches, from hole (34,15), 50 cm, piece 10 of 13
+          Journey 11: 77 stitches, from hole (18,30), 50 cm, piece 11 of 13
+          Journey 12: 77 stitches, from hole (21,30), 50 cm, piece 12 of 13
+          Journey 13: 77 stitches, from hole (40,9), 50 cm, piece 13 of 13
+          Dropped: 1 stitch at (2,16)-(2,17)
+          Dropped: 1 stitch at (46,16)-(46,17)
+
+          """,
+      }
   })
 }
 
@@ -518,6 +569,59 @@ test "bands inside an outline take few more threads than their length calls for"
   })
 }
 
+test "zigzags inside an outline are split into these ten pieces" with scenarios {
+  with_tool(() => {
+    write_file("zigzags", ". . .\n \\ /\n. . .\n\n. . .\n")
+    options = "--shape rectangle:80x60 --outline --count 32 --thread 80"
+    expect run_command("zigzags {options} --out out") == CommandResult {
+      stdout: """
+        2,680 stitches in 10 journeys, 0 parts dropped
+        Thread: 739 cm
+        Journey 1: 235 stitches, from hole (0,0), 63 cm, piece 1 of 10
+        Journey 2: 218 stitches, from hole (0,4), 64 cm, piece 2 of 10
+        Journey 3: 298 stitches, from hole (79,0), 80 cm, piece 3 of 10
+        Journey 4: 260 stitches, from hole (0,10), 73 cm, piece 4 of 10
+        Journey 5: 307 stitches, from hole (80,30), 80 cm, piece 5 of 10
+        Journey 6: 280 stitches, from hole (58,20), 78 cm, piece 6 of 10
+        Journey 7: 283 stitches, from hole (47,29), 79 cm, piece 7 of 10
+        Journey 8: 284 stitches, from hole (72,38), 79 cm, piece 8 of 10
+        Journey 9: 252 stitches, from hole (64,46), 72 cm, piece 9 of 10
+        Journey 10: 263 stitches, from hole (55,53), 71 cm, piece 10 of 10
+
+        """,
+    }
+  })
+}
+
+test "outlines that meet at a corner are one journey, from the higher one's top" with scenarios {
+  with_tool(() => {
+    write_file("checks", ".#\n#.\n")
+    expect run_command("slope -r checks --outline -o out") == CommandResult {
+      stdout: """
+        10 stitches in 1 journey, 0 parts dropped
+        Journey 1: 10 stitches, from hole (1,0)
+
+        """,
+    }
+  })
+}
+
+test "a gap's outline starts at its own top hole, though a post rises above it" with scenarios {
+  with_tool(() => {
+    holes = ". . . . . .\n"
+    write_file("post", "{holes}\n{holes}      |\n{holes}\n{holes}\n{holes}\n{holes}")
+    write_file("ring", "#####\n#####\n##.##\n#####\n#####\n")
+    expect run_command("post --region ring --outline --out out") == CommandResult {
+      stdout: """
+        25 stitches in 2 journeys, 0 parts dropped
+        Journey 1: 20 stitches, from hole (0,0)
+        Journey 2: 5 stitches, from hole (2,2)
+
+        """,
+    }
+  })
+}
+
 test "a scrap that touches the outline is kept" with scenarios {
   with_tool(() => {
     write_file("speck", ". . .\n \\\n. . .\n\n. . .\n")
@@ -563,8 +667,10 @@ test "a chart of 500,000 squares is accepted, and its margins don't count" with 
 
 test "pictures that can't be saved end the run with 1" with scenarios {
   with_tool(() => {
-    outcome = run_command("slope -s oval:4x4 -o corner")
-    expect outcome.exit_code == 1 and outcome.stdout == "" and outcome.stderr.contains("corner")
+    write_file("taken", "mine\n")
+    outcome = run_command("slope --shape oval:4x4 --out taken")
+    expect outcome.exit_code == 1 and outcome.stdout == "" and outcome.stderr.contains("taken")
+    expect saved("taken") == "mine\n"
   })
 }
 
