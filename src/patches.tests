@@ -2,10 +2,9 @@ import random
 import ./parts
 import ./samples { Sample, Spool, comb, drawn, holding, scattered }
 
-// Lists the patches' stitches, in the order in which the part reaches them.
-fn patches_of(part: [Stitch], thread: Thread) -> List<List<Stitch>> {
-  proposed = propose(part, thread)
-  part.group_by(stitch => proposed[stitch].number).values()
+// Lists the patches from the part's first stitch to its far end, by the positions of their seeds.
+fn in_order(part: [Stitch], thread: Thread) -> List<Patch> {
+  propose(part, thread).sorted_by(patch => part.find(patch.grown[0]) else panic("it's the part's"))
 }
 
 test "a patch stops short of a fork, if the twig there doesn't fit" {
@@ -14,19 +13,22 @@ test "a patch stops short of a fork, if the twig there doesn't fit" {
       ".-.-.-.-.-.-.-.-.-.-.\n            |\n. . . . . . . . . . .\n            |\n. . . . . . . . . . ."
     )
   )[0]
-  far_end = patches_of(part, holding(6)).last() else panic("there's a patch")
+  far_end = in_order(part, holding(6)).last()?.stitches() else panic("there's a patch")
   expect far_end.size == 6 and far_end.count(stitch => stitch.slant == :down) == 2
-  expect patches_of(part, holding(5)).last()?.size == 4
+  expect in_order(part, holding(5)).last()?.stitches().size == 4
 }
 
 fn check_patches(part: [Stitch], thread: Thread) {
-  proposed = propose(part, thread)
-  for patch in Set.of(proposed.values()) {
-    stitches = part.filter(stitch => proposed[stitch].number == patch.number)
+  var rest = List<Stitch>()
+  for patch in in_order(part, thread) {
+    stitches = patch.stitches()
     expect Tally.of(stitches) == patch.tally and thread.fits(stitches)
     expect parts.find(Set.of(stitches)).size == 1
-    expect parts.find(Set.of(part.filter(s => proposed[s].number < patch.number))).size <= 1
+    expect parts.find(Set.of(rest)).size <= 1
+    rest += stitches
   }
+
+  expect rest.size == part.size and Set.of(rest) == Set.of(part)
 }
 
 test "each patch is connected and fits, and cutting it leaves the rest connected" (
@@ -46,7 +48,7 @@ test "all patches but one are over half a thread, less half a diagonal" (seed: u
   var rng = random.new(seed)
   thread = holding(2 + rng.below(59))
   for part in parts.find(comb(edit rng)) {
-    scraps = Set.of(propose(part, thread).values()).count(patch => {
+    scraps = propose(part, thread).count(patch => {
       thread.add(patch.tally, patch.tally) is some(twice)
         and thread.add(twice, Tally { diagonal: 1 }) is not none
     })

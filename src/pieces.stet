@@ -10,9 +10,18 @@ import ./thread { Tally, Thread }
 
 pub data Piece { start: Hole, stitches: Part }
 
+// The stitches that are in no piece yet, each with the position of its patch in a list.
+type Left = Map<Stitch, Int>
+
+spec fn are_located_in(left: Left, proposed: [Patch]) -> Bool {
+  every s: Stitch { not left.has(s) or 0 <= left[s] < proposed.size }
+}
+
 // Removes a piece from `left`, spreading out from the seed.
-fn take_piece(edit left: Map<Stitch, Patch>, seed: Stitch, thread: Thread) -> Part {
+fn take_piece(edit left: Left, proposed: [Patch], seed: Stitch, thread: Thread) -> Part {
   proved require left.has(seed) and every s: Stitch { not left.has(s) or s.is_in_range() }
+  proved require are_located_in(left, proposed)
+  claim are_located_in(left, proposed)
   claim parts.is_connected(result) and result[0] == seed
   claim thread.is_enough(result)
   claim every s: Stitch {
@@ -24,7 +33,7 @@ fn take_piece(edit left: Map<Stitch, Patch>, seed: Stitch, thread: Thread) -> Pa
   claim terminates
 
   // `booked` counts all of the chosen patches, and `used` as much of them as has been reached.
-  var chosen = Set.of([left[seed].number]), booked = left[seed].tally
+  var chosen = Set.of([left[seed]]), booked = proposed[left[seed]].tally
   var piece: Part = [seed], used = Tally.of([seed]), done = 0
   left.swap_remove(seed)
   while done < piece.size {
@@ -34,7 +43,7 @@ fn take_piece(edit left: Map<Stitch, Patch>, seed: Stitch, thread: Thread) -> Pa
       piece.count_of(s) + Int(left.has(s)) == Int((old left).has(s))
     }
 
-    invariant piece.size + left.size == old left.size
+    invariant piece.size + left.size == old left.size and are_located_in(left, proposed)
     decreases piece.size + left.size - done
 
     edge = piece[done]
@@ -46,13 +55,13 @@ fn take_piece(edit left: Map<Stitch, Patch>, seed: Stitch, thread: Thread) -> Pa
         piece.count_of(s) + Int(left.has(s)) == Int((old left).has(s))
       }
 
-      invariant piece.size + left.size == old left.size
+      invariant piece.size + left.size == old left.size and are_located_in(left, proposed)
       invariant done < piece.size and piece[done] == edge
 
-      Patch { number, tally } = left.get(stitch) else continue
-      if not chosen.has(number) {
-        booked = thread.add(booked, tally) else continue
-        chosen.add(number)
+      position = left.get(stitch) else continue
+      if not chosen.has(position) {
+        booked = thread.add(booked, proposed[position].tally) else continue
+        chosen.add(position)
       }
 
       used = thread.add(used, Tally.of([stitch])) else continue
@@ -132,7 +141,8 @@ pub fn split(part: [Stitch], thread: Thread, from: Hole? = none) -> List<Piece> 
   claim every j in 1..result.size { have_sewn(result[..j], result[j].start) }
 
   first = from else top_of(part)
-  var left = patches.propose(part, thread), pieces = List<Piece>()
+  proposed = patches.propose(part, thread)
+  var left = patches.locate(proposed), pieces = List<Piece>()
 
   // Each piece starts at the first hole to have been sewn that still has a stitch to do.
   var holes: List<Hole> = [first], done = 0
@@ -164,7 +174,7 @@ pub fn split(part: [Stitch], thread: Thread, from: Hole? = none) -> List<Piece> 
       continue
     }
 
-    stitches = take_piece(edit left, seed, thread)
+    stitches = take_piece(edit left, proposed, seed, thread)
     prove every s in stitches { stitches.count_of(s) > 0 and part.has(s) }
     holes += ends(stitches)
     pieces.push(Piece { start, stitches })
