@@ -139,3 +139,18 @@ pub fn find(pattern: Set<Stitch>) -> List<Part> {
 pub spec fn has_end(stitches: [Stitch], hole: Hole) -> Bool {
   any s in stitches { s.touches(hole.x, hole.y) }
 }
+
+// The hole is the part's top one, and the leftmost if there are several.
+pub spec fn is_top_of(hole: Hole, part: [Stitch]) -> Bool {
+  has_end(part, hole) and every s in part {
+    hole.y < s.first.y or (hole.y == s.first.y and hole.x <= s.first.x)
+  }
+}
+
+pub fn top_of(stitches: [Stitch]) -> Hole {
+  proved require stitches.size > 0
+  claim is_top_of(result, stitches)
+  claim never panics
+
+  (stitches.min_by(s => (s.first.y, s.first.x)) else panic("there's a stitch")).first
+}

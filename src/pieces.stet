@@ -103,30 +103,15 @@ fn ends(stitches: [Stitch]) -> List<Hole> {
   holes
 }
 
-// The hole is the part's top one, and the leftmost if there are several.
-pub spec fn is_top_of(hole: Hole, part: [Stitch]) -> Bool {
-  parts.has_end(part, hole) and every s in part {
-    hole.y < s.first.y or (hole.y == s.first.y and hole.x <= s.first.x)
-  }
-}
-
-pub fn top_of(stitches: [Stitch]) -> Hole {
-  proved require stitches.size > 0
-  claim is_top_of(result, stitches)
-  claim never panics
-
-  (stitches.min_by(s => (s.first.y, s.first.x)) else panic("there's a stitch")).first
-}
-
 // One of the pieces has a stitch that ends at the hole.
 spec fn have_sewn(pieces: [Piece], hole: Hole) -> Bool {
   any piece in pieces { parts.has_end(piece.stitches, hole) }
 }
 
-// The first piece starts at `from`, or else at the part's top hole.
-pub fn split(part: [Stitch], thread: Thread, from: Hole? = none) -> List<Piece> {
+// The first piece starts at `first`, which is one of the part's holes.
+pub fn split(part: [Stitch], thread: Thread, first: Hole) -> List<Piece> {
   proved require parts.is_connected(part) and every s in part { s.is_in_range() }
-  proved require if from is some(hole) { parts.has_end(part, hole) }
+  proved require parts.has_end(part, first)
   claim never panics
   claim terminates
 
@@ -136,11 +121,9 @@ pub fn split(part: [Stitch], thread: Thread, from: Hole? = none) -> List<Piece> 
   }
 
   claim every piece in result { piece.suits(part, thread) }
-  claim result.size > 0
-  claim if from is some(hole) { result[0].start == hole } else { is_top_of(result[0].start, part) }
+  claim result.size > 0 and result[0].start == first
   claim every j in 1..result.size { have_sewn(result[..j], result[j].start) }
 
-  first = from else top_of(part)
   proposed = patches.propose(part, thread)
   var left = patches.locate(proposed), pieces = List<Piece>()
 

@@ -16,15 +16,13 @@ fn called_for(part: [Stitch], thread: Thread) -> Int {
 
 // Checks the rules that every split has to keep, by lengths and not by `Thread.add`.
 fn check_split(part: [Stitch], thread: Thread, from: Hole? = none) {
-  pieces = split(part, thread, from)
+  first = from else parts.top_of(part)
+  pieces = split(part, thread, first)
   sewn = pieces.flat_map(piece => piece.stitches)
   expect sewn.size == part.size and Set.of(sewn) == Set.of(part)
   expect pieces.size <= 2 * called_for(part, thread)
-  if from is some(chosen) {
-    expect pieces[0].start == chosen
-  } else {
-    expect not holes_of(part).any(hole => hole.is_before(pieces[0].start))
-  }
+  expect pieces[0].start == first
+  expect from is not none or not holes_of(part).any(hole => hole.is_before(first))
 
   holes = pieces.map(piece => holes_of(piece.stitches))
   for j, piece in pieces {
@@ -106,14 +104,14 @@ test "a straight line takes the fewest threads" {
     line = found.first_where(part => part.size == size) else panic("there's a line that long")
     for room in 2..=12 {
       most = List.filled_by(size, i => i + 1).count(n => holding(room).fits(line[..n]))
-      expect split(line, holding(room)).size == size.ceil_div(most)
+      expect split(line, holding(room), parts.top_of(line)).size == size.ceil_div(most)
     }
   }
 }
 
 test "one stitch too many isn't left as a scrap" {
   line = parts.find(repeated(".-.\n\n. .", 41, 1))[0]
-  expect split(line, holding(40)).map(piece => piece.stitches.size) == [11, 30]
+  expect split(line, holding(40), parts.top_of(line)).map(piece => piece.stitches.size) == [11, 30]
 }
 
 test "the heart's pieces are few, full and compact" {
@@ -122,7 +120,7 @@ test "the heart's pieces are few, full and compact" {
   thread = Thread(Gauge { count: 14, spare: 15 }, 50)
   check_split(heart, thread)
 
-  pieces = split(heart, thread)
+  pieces = split(heart, thread, parts.top_of(heart))
   expect heart.size == 991 and pieces.size <= 15
   for piece in pieces {
     holes = holes_of(piece.stitches)

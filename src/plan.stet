@@ -81,6 +81,48 @@ spec fn layers(journeys: [Journey], stitch: Stitch, side: Side) -> Int {
   journeys.sum(journey => needle.layers(journey.passes, stitch, side))
 }
 
+spec fn has_outline(part: [Stitch], outline: Set<Stitch>) -> Bool {
+  any s in part { outline.has(s) }
+}
+
+// Between them, the journeys cover each of the part's stitches once on each side, and nothing else.
+spec fn Kept.is_covered(self) -> Bool {
+  every s: Stitch, side: Side { layers(@journeys, s, side) == Int(@part.has(s)) }
+}
+
+// Each journey is connected, and lists no stitch twice, so its size and its length are true.
+spec fn Kept.has_sound_journeys(self) -> Bool {
+  (every journey in @journeys { parts.is_connected(journey.part) }) and every journey in @journeys {
+    every s: Stitch { journey.part.count_of(s) <= 1 }
+  }
+}
+
+// No journey needs more thread than the stitcher has.
+spec fn Kept.fits(self, thread: Thread?) -> Bool {
+  if thread is some(longest) {
+    every journey in @journeys { longest.is_enough(journey.part) }
+  }
+}
+
+spec fn Kept.is_too_long_for(self, thread: Thread?) -> Bool {
+  thread is some(longest) and not longest.is_enough(@part)
+}
+
+spec fn Kept.is_whole(self) -> Bool { @journeys.size == 1 and @journeys[0].part == @part }
+
+// A part with an outline starts at that outline's top hole, whatever is joined to it. Any other
+// starts at its own top hole if it's split, and may start anywhere if it isn't.
+spec fn Kept.starts_at_top(self, thread: Thread?, outline: Set<Stitch>) -> Bool {
+  @journeys.size > 0
+    and if has_outline(@part, outline) {
+      parts.is_top_of(@journeys[0].start(), @part.filter(s => outline.has(s)))
+    } else if @is_too_long_for(thread) {
+      parts.is_top_of(@journeys[0].start(), @part)
+    } else {
+      true
+    }
+}
+
 // Each journey after the first starts at a hole that an earlier one has sewn.
 spec fn start_on_earlier_work(journeys: [Journey]) -> Bool {
   every j in 1..journeys.size {
@@ -89,67 +131,81 @@ spec fn start_on_earlier_work(journeys: [Journey]) -> Bool {
 }
 
 // The journeys are a right way to sew the part with this thread, or with any length if it's none.
-// `edge` has those of its stitches that are in an outline.
-spec fn Kept.suits(self, thread: Thread?, edge: [Stitch]) -> Bool {
-  // Between them, they cover each of the part's stitches once on each side, and nothing else.
-  (every s: Stitch, side: Side { layers(@journeys, s, side) == Int(@part.has(s)) })
-    // Each is connected, and lists no stitch twice, so its size and its length are true.
-    and (every journey in @journeys { parts.is_connected(journey.part) })
-    and (every journey in @journeys {
-      every s: Stitch { journey.part.count_of(s) <= 1 }
-    })
-    // An outline starts at its top hole, whatever is joined to it.
-    and @journeys.size > 0
-    and (edge.is_empty() or pieces.is_top_of(@journeys[0].start(), edge))
-    // None needs more thread than is cut, and a part is only split if it would.
-    and (if thread is some(cut) {
-      every journey in @journeys { cut.is_enough(journey.part) }
-    })
-    and if thread is some(cut) and not cut.is_enough(@part) {
-      (not edge.is_empty() or pieces.is_top_of(@journeys[0].start(), @part))
-        and start_on_earlier_work(@journeys)
-    } else {
-      @journeys.size == 1 and @journeys[0].part == @part
-    }
+spec fn Kept.suits(self, thread: Thread?, outline: Set<Stitch>) -> Bool {
+  @is_covered()
+    and @has_sound_journeys()
+    and @fits(thread)
+    and (@is_whole() or @is_too_long_for(thread))
+    and @starts_at_top(thread, outline)
+    and start_on_earlier_work(@journeys)
 }
 
-fn keep(part: Part, thread: Thread?, edge: [Stitch]) -> Kept {
+// Gives each of the part's pieces a journey. The first starts at `first`.
+fn journeys_in_pieces(part: Part, thread: Thread, first: Hole) -> List<Journey> {
   proved require parts.is_connected(part) and every s in part { s.is_in_range() }
-  proved require every s: Stitch { part.count_of(s) <= 1 }
-  proved require every s in edge { part.has(s) }
-  claim result.part == part and result.suits(thread, edge)
+  proved require parts.has_end(part, first)
+  claim every s: Stitch, side: Side { layers(result, s, side) == Int(part.has(s)) }
+  claim every journey in result {
+    parts.is_connected(journey.part)
+      and thread.is_enough(journey.part)
+      and every s: Stitch { journey.part.count_of(s) <= 1 }
+  }
+
+  claim result.size > 0 and result[0].start() == first and start_on_earlier_work(result)
   claim never panics
   claim terminates
 
-  from: Hole? = if edge.is_empty() { none } else { pieces.top_of(edge) }
+  split = pieces.split(part, thread, first)
   var journeys = List<Journey>()
-  if thread is some(cut) and not cut.fits(part) {
-    split = pieces.split(part, cut, from)
-    for done, piece in split {
-      invariant journeys.size == done and every i, journey in journeys {
-        journey.part == split[i].stitches and journey.start() == split[i].start
-      }
-
-      invariant every s: Stitch, side: Side {
-        layers(journeys, s, side) == split[..done].sum(earlier => earlier.stitches.count_of(s))
-      }
-
-      prove every s: Stitch { piece.stitches.count_of(s) == Int(piece.stitches.has(s)) }
-      journeys.push(Journey(piece.stitches, piece.start))
+  for done, piece in split {
+    invariant journeys.size == done and every i, journey in journeys {
+      journey.part == split[i].stitches and journey.start() == split[i].start
     }
 
-    prove every j in 1..split.size {
-      any i in 0..j { parts.has_end(split[i].stitches, split[j].start) }
+    invariant every s: Stitch, side: Side {
+      layers(journeys, s, side) == split[..done].sum(earlier => earlier.stitches.count_of(s))
     }
+
+    prove every s: Stitch { piece.stitches.count_of(s) == Int(piece.stitches.has(s)) }
+    journeys.push(Journey(piece.stitches, piece.start))
+  }
+
+  prove every j in 1..split.size {
+    any i in 0..j { parts.has_end(split[i].stitches, split[j].start) }
+  }
+
+  journeys
+}
+
+// Returns the top hole of the part's outline, or none if it has no outline.
+fn top_of_outline(part: Part, outline: Set<Stitch>) -> Hole? {
+  claim (result is not none) == has_outline(part, outline)
+  claim if result is some(top) {
+    parts.has_end(part, top) and parts.is_top_of(top, part.filter(s => outline.has(s)))
+  }
+
+  claim never panics
+
+  edge = part.filter(s => outline.has(s))
+  if edge.is_empty() { none } else { parts.top_of(edge) }
+}
+
+// Chooses whether the part is split, and where it starts.
+fn keep(part: Part, thread: Thread?, outline: Set<Stitch>) -> Kept {
+  proved require parts.is_connected(part) and every s in part { s.is_in_range() }
+  proved require every s: Stitch { part.count_of(s) <= 1 }
+  claim result.part == part and result.suits(thread, outline)
+  claim never panics
+  claim terminates
+
+  outline_top = top_of_outline(part, outline)
+  journeys: List<Journey> = if thread is some(longest) and not longest.fits(part) {
+    journeys_in_pieces(part, longest, outline_top else parts.top_of(part))
   } else {
-    journeys.push(Journey(part, from))
+    [Journey(part, outline_top)]
   }
 
   Kept { part, journeys }
-}
-
-spec fn has_outline(part: [Stitch], outline: Set<Stitch>) -> Bool {
-  any s in part { outline.has(s) }
 }
 
 spec fn are_all_apart(kept: [Kept]) -> Bool {
@@ -186,7 +242,7 @@ pub fn make(
     if outline.has(s) { result.kept.sum(kept => layers(kept.journeys, s, side)) == 1 }
   }
 
-  claim every kept in result.kept { kept.suits(thread, kept.part.filter(s => outline.has(s))) }
+  claim every kept in result.kept { kept.suits(thread, outline) }
   claim every kept in result.kept {
     kept.part.size >= min_stitches or has_outline(kept.part, outline)
   }
@@ -237,9 +293,7 @@ pub fn make(
       every i in done..found.size { parts.are_apart(large.part, found[i]) }
     }
 
-    invariant every large in kept + outlined {
-      large.suits(thread, large.part.filter(s => outline.has(s)))
-    }
+    invariant every large in kept + outlined { large.suits(thread, outline) }
 
     invariant every large in kept { not has_outline(large.part, outline) }
     invariant every large in outlined { has_outline(large.part, outline) }
@@ -257,11 +311,10 @@ pub fn make(
     }
 
     prove every s: Stitch { part.count_of(s) == Int(part.has(s)) }
-    edge = part.filter(s => outline.has(s))
-    if not edge.is_empty() {
-      outlined.push(keep(part, thread, edge))
+    if part.any(s => outline.has(s)) {
+      outlined.push(keep(part, thread, outline))
     } else if part.size >= min_stitches {
-      kept.push(keep(part, thread, edge))
+      kept.push(keep(part, thread, outline))
     } else {
       dropped.push(part)
     }
