@@ -55,7 +55,7 @@ pub fn Journey.legs(self) -> List<Leg> {
 }
 
 // A part that's to be sewn. It has one journey, or one for each of its pieces.
-pub data Kept { part: Part, journeys: List<Journey> }
+pub data Kept { part: Part, has_outline: Bool, journeys: List<Journey> }
 
 pub data Plan { kept: List<Kept>, dropped: List<Part> }
 
@@ -195,6 +195,7 @@ fn keep(part: Part, thread: Thread?, outline: Set<Stitch>) -> Kept {
   proved require parts.is_connected(part) and every s in part { s.is_in_range() }
   proved require every s: Stitch { part.count_of(s) <= 1 }
   claim result.part == part and result.suits(thread, outline)
+  claim result.has_outline == has_outline(part, outline)
   claim never panics
   claim terminates
 
@@ -205,13 +206,23 @@ fn keep(part: Part, thread: Thread?, outline: Set<Stitch>) -> Kept {
     [Journey(part, outline_top)]
   }
 
-  Kept { part, journeys }
+  Kept { part, has_outline: outline_top is not none, journeys }
 }
 
-spec fn are_all_apart(kept: [Kept]) -> Bool {
-  every j in 0..kept.size {
-    every i in 0..j { parts.are_apart(kept[i].part, kept[j].part) }
-  }
+// Sorts the parts with an outline after the others, in the reading order of their outlines' top
+// holes, which is where they start. The others all tie, so they stay in the pattern's order.
+fn Kept.rank(self) -> (Bool, Int, Int) {
+  proved require @journeys.size > 0
+
+  start = @journeys[0].start()
+  if @has_outline { (true, start.y, start.x) } else { (false, 0, 0) }
+}
+
+// Finds the parts of the pattern and the outline together. Each is listed outward from whichever of
+// its stitches comes first in the set, and a split works back toward that stitch. So the outline's
+// go first, in their reading order, and a part with an outline is listed from where it starts.
+inline fn find_parts(pattern: Set<Stitch>, outline: Set<Stitch>) -> List<Part> {
+  if outline.is_empty() { parts.find(pattern) } else { parts.find(outline.union(pattern)) }
 }
 
 // Keeps the parts that have at least `min_stitches` or some of the outline, and splits those that
@@ -256,6 +267,15 @@ pub fn make(
     }
   }
 
+  // They're in the reading order of the holes that they start at.
+  claim every j in 0..result.kept.size {
+    every i in 0..j {
+      if has_outline(result.kept[i].part, outline) {
+        not result.kept[j].journeys[0].start().is_before(result.kept[i].journeys[0].start())
+      }
+    }
+  }
+
   // No stitch is listed twice, so a part's size is its true count of stitches.
   claim every kept in result.kept {
     every s: Stitch { kept.part.count_of(s) <= 1 }
@@ -279,31 +299,24 @@ pub fn make(
     every i in 0..j { parts.are_apart(result.dropped[i], result.dropped[j]) }
   }
 
-  // With the outline's stitches first, its parts are found in the order of its own top holes.
-  found = if outline.is_empty() { parts.find(pattern) } else { parts.find(outline.union(pattern)) }
-  var kept = List<Kept>(), outlined = List<Kept>(), dropped = List<Part>()
+  found = find_parts(pattern, outline)
+  var kept = List<Kept>(), dropped = List<Part>()
   for done, part in found {
     invariant every s: Stitch, side: Side {
-      (kept + outlined).sum(large => layers(large.journeys, s, side))
-          + dropped.sum(small => small.count_of(s))
+      kept.sum(large => layers(large.journeys, s, side)) + dropped.sum(small => small.count_of(s))
         == found[..done].sum(earlier => earlier.count_of(s))
     }
 
-    invariant every large in kept + outlined {
-      every i in done..found.size { parts.are_apart(large.part, found[i]) }
+    invariant every large in kept {
+      large.suits(thread, outline) and large.has_outline == has_outline(large.part, outline)
     }
 
-    invariant every large in kept + outlined { large.suits(thread, outline) }
-
-    invariant every large in kept { not has_outline(large.part, outline) }
-    invariant every large in outlined { has_outline(large.part, outline) }
     invariant every s: Stitch {
       if outline.has(s) { dropped.sum(small => small.count_of(s)) == 0 }
     }
 
-    invariant are_all_apart(kept) and are_all_apart(outlined)
     invariant every large in kept {
-      every other in outlined { parts.are_apart(large.part, other.part) }
+      every i in done..found.size { parts.are_apart(large.part, found[i]) }
     }
 
     invariant every small in dropped {
@@ -311,15 +324,15 @@ pub fn make(
     }
 
     prove every s: Stitch { part.count_of(s) == Int(part.has(s)) }
-    if part.any(s => outline.has(s)) {
-      outlined.push(keep(part, thread, outline))
-    } else if part.size >= min_stitches {
+    if part.size >= min_stitches or part.any(s => outline.has(s)) {
       kept.push(keep(part, thread, outline))
     } else {
       dropped.push(part)
     }
   }
 
-  kept.append(outlined)
+  spec unsorted = kept
+  kept.sort_by(large => large.rank())
+  proof permutation_all_pairs(kept, unsorted, (a, b) => parts.are_apart(a.part, b.part))
   Plan { kept, dropped }
 }

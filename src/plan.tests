@@ -69,6 +69,12 @@ test "outlines come last, in the order of their top holes, and none is dropped" 
   expect make(each(inner, Set()), 100, outline: outline).sizes_and_starts() == outlines
 }
 
+test "the order of outlines doesn't depend on the order of their stitches" {
+  backward = Set.of(outline_of("###..#\n###\n....#").keys().reversed())
+  expect make(Set(), 1, outline: backward).sizes_and_starts()
+    == ["10 from (0,0)", "4 from (5,0)", "4 from (4,2)"]
+}
+
 test "outlines that meet at a corner share a thread" {
   expect make(Set(), 1, outline: outline_of(".#\n#.")).sizes_and_starts() == ["8 from (1,0)"]
 }
