@@ -1,9 +1,9 @@
 import ./samples { drawn, repeated, subsets }
 import ./summary
 
-// Lists what a piece of a diagram shows on one side: each line, with its number if it has one.
-fn lines_in(piece: Str, side: Str) -> List<Text> {
-  piece.lines().filter(line => line.starts_with("<g class='{side}'")).map(line => {
+// Lists what a panel of a diagram shows on one side: each line, with its number if it has one.
+fn lines_in(panel: Str, side: Str) -> List<Text> {
+  panel.lines().filter(line => line.starts_with("<g class='{side}'")).map(line => {
     path = line.split_text("d='").list()[1].cut('\'').0
     if line.cut_text("'white'>").1 is some(rest) { "{rest.cut('<').0}: {path}" } else { "{path}" }
   })
@@ -21,8 +21,8 @@ test "the front is numbered in order, with the side branch in the first panel" {
   expect lines_in(way_home, "back") == ["M188 92L140 92", "M92 92L44 92"]
 }
 
-fn check_tags_apart(piece: Str) {
-  tags = piece.split_text("<g stroke='none'><rect").list()[1..].map(tag => {
+fn check_tags_apart(panel: Str) {
+  tags = panel.split_text("<g stroke='none'><rect").list()[1..].map(tag => {
     values = tag.split('\'').filter_map(value => value.to_int())
     (values[0], values[1], values[2], values[3])
   })
@@ -37,7 +37,7 @@ fn check_tags_apart(piece: Str) {
 test "no number hides another, even where every stitch is there" {
   size = each(1, 4, 9)
   picture = draw("Journey 1", Journey(repeated(".-.\n|X\n. .", size, size).keys()))
-  for piece in picture.split_text("The way home") { check_tags_apart(piece) }
+  for panel in picture.split_text("The way home") { check_tags_apart(panel) }
 }
 
 // A tag can only reach those on its own square or the next, so two squares show every case.

@@ -11,7 +11,7 @@ import ./plan
 import ./region { Region, Shape }
 import ./seal
 import ./summary
-import ./thread { Count, Cut, Gauge, Spare, Thread }
+import ./thread { Count, Gauge, Spare, Thread, ThreadLength }
 
 // A file is removed only after its seal was found intact, and nothing can write over one.
 claim before io.Folder.remove(_, name, _) { seal.is_intact(name, _) returned true }
@@ -38,7 +38,7 @@ data Options {
   outline: Bool,                  // sew a line around the edge of the shape or region too
   min_stitches: StitchCount = 1,  // drop the parts that have fewer stitches than this
   count: Count?,                  // give lengths for fabric with this many squares to the inch
-  thread: Cut?,                   // split the parts that need a longer thread than this
+  thread: ThreadLength?,          // split the parts that need a longer thread than this
   spare: Spare?,                  // to cover ends, needle and fabric's thickness (15 by default)
   out: cli.File,                  // the folder for the pictures
 }
@@ -84,11 +84,11 @@ fn chosen_thread(options: Options) -> Thread? {
 
 fn run(options: Options) {
   gauge = chosen_gauge(options)
-  cut = chosen_thread(options)
+  thread = chosen_thread(options)
   repeat = read_chart(options.motif, motif.parse)
   area = chosen_region(options)
   outline = if options.outline { pattern.outline(area) } else { Set<Stitch>() }
-  planned = plan.make(pattern.fill(repeat, area), options.min_stitches, cut, outline)
+  planned = plan.make(pattern.fill(repeat, area), options.min_stitches, thread, outline)
   output.save(options.out.path(), area, planned, gauge)
   io.write_stdout(summary.text(planned, gauge))
 }

@@ -808,7 +808,7 @@ type Deed =
   | write(Place, List<u8>)
   | append(Place, u8)
   | change_byte(Place, at: Size, to: u8)
-  | cut(Place, at: Size)
+  | truncate(Place, at: Size)
   | rename(Place, to: Place)
   | remove(Place)
   | make_link(Place, to: Place)
@@ -851,7 +851,7 @@ fn do_by_hand(deed: Deed, before: Map<Text, Found>) {
       if not bytes.is_empty() { changed[at % bytes.size] = to }
       put(place, changed)
     }
-    :cut(place, at) => if before.get(place.file_name) is some(:file(bytes)) {
+    :truncate(place, at) => if before.get(place.file_name) is some(:file(bytes)) {
       put(place, bytes[..at % (bytes.size + 1)])
     }
     :rename(place, to) => if before.has(place.file_name) and to != place {

@@ -51,17 +51,17 @@ pub fn map(region: Region, plan: Plan) -> Text {
   // and taller than the tallest stack of them.
   tallest = starts.map((_, numbers) => numbers.size).max() else 1
   swatch = swatch_for(region, max(12 + tallest * svg.tag_height, svg.tag_width(entries.size)))
-  var pieces: List<Html> = [swatch.fabric(), shading(swatch, region), swatch.rulers()]
-  pieces.push(swatch.dotted_lines(plan.dropped.flat_map(part => part), "#77705f", 2))
+  var elements: List<Html> = [swatch.fabric(), shading(swatch, region), swatch.rulers()]
+  elements.push(swatch.dotted_lines(plan.dropped.flat_map(part => part), "#77705f", 2))
   for index, entry in entries {
-    pieces.push(swatch.lines(entry.journey.part, colors[index], 2))
+    elements.push(swatch.lines(entry.journey.part, colors[index], 2))
   }
 
   // These come last, so that no stitch is drawn over a number.
   for start, numbers in starts {
     for place, number in numbers {
       y = swatch.top_of_stack(start, numbers.size) + place * svg.tag_height
-      pieces.push(svg.tag(swatch.x(start), y, number, colors[number - 1]))
+      elements.push(svg.tag(swatch.x(start), y, number, colors[number - 1]))
     }
   }
 
@@ -71,6 +71,6 @@ pub fn map(region: Region, plan: Plan) -> Text {
   svg.document(title, max(swatch.width(), svg.text_width), top + swatch.height(), [
     svg.heading(32, 20, title),
     svg.caption("Each journey starts at its number.{stacked} Dropped parts are dotted."),
-    svg.placed(0, top, pieces),
+    svg.placed(0, top, elements),
   ])
 }

@@ -21,14 +21,14 @@ test "a dropped part is on the map, but not in the pattern" {
 
 test "the map's squares grow, so that a number of four digits doesn't hide its neighbor" {
   posts = repeated(". .\n|\n. .\n\n. .", 999, 2)
-  area = region.Shape { outline: :rectangle, width: 999, height: 2 }.region()
+  area = region.Shape { kind: :rectangle, width: 999, height: 2 }.region()
   picture = map(area, plan.make(posts, 1))
   expect picture.contains("<rect x='31967' y='37' width='26'")  // This is number 999.
   expect picture.contains("<rect x='31996' y='37' width='32'")
 }
 
 test "row 10,000 has its whole number on the map" {
-  area = region.Shape { outline: :rectangle, width: 1, height: 10_000 }.region()
+  area = region.Shape { kind: :rectangle, width: 1, height: 10_000 }.region()
   picture = map(area, plan.make(Set(), 1))
   tag = picture.cut_text("text-anchor='end'>10000<").0.cut_last('<').1 else panic("there's no tag")
 
@@ -38,7 +38,7 @@ test "row 10,000 has its whole number on the map" {
 
 // Chromium draws a path solid if it would have over a million dots.
 test "a map's 360,600 dropped stitches are few enough to a path to be dotted" {
-  area = region.Shape { outline: :rectangle, width: 300, height: 300 }.region()
+  area = region.Shape { kind: :rectangle, width: 300, height: 300 }.region()
   picture = map(area, plan.make(repeated(".-.\n|X|\n.-.", 300, 300), 1_000_000))
   dropped = picture.cut_text("stroke-dasharray='1 5'>").1 else panic("nothing is dotted")
   counts = dropped.cut_text("</g>").0.split_text("<path").map(path => path.count("M"))

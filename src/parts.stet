@@ -32,6 +32,9 @@ pub proof fn spreads_to_all(part: [Stitch], holds: fn(Stitch) -> Bool) {
 }
 
 // However a connected part's stitches are shared out between two heaps, the heaps touch.
+//
+// No other proof uses this. It's here to check `is_connected`, which is worded for the prover, by
+// the order of a list. This shows that the claims that use it mean what a stitcher would.
 pub proof fn cannot_be_split(part: [Stitch], one: [Stitch], other: [Stitch]) {
   require is_connected(part) and are_apart(one, other)
   require every s in part { one.has(s) or other.has(s) }

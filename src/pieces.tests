@@ -1,7 +1,7 @@
 import random
 import ./motif
 import ./pattern
-import ./region { Outline, Shape }
+import ./region { Shape, ShapeKind }
 import ./samples { Sample, Spool, comb, holding, repeated, scattered, subsets }
 import ./thread { Gauge }
 
@@ -88,9 +88,9 @@ const bands: List<Text> = [
   ". . .\n \\ /\n. . .\n\n. . .",
 ]
 
-test "so do those of bands inside any outline" (seed: u64, outline: Outline) {
+test "so do those of bands inside any outline" (seed: u64, kind: ShapeKind) {
   var rng = random.new(seed)
-  area = Shape { outline, width: 1 + rng.below(80), height: 1 + rng.below(80) }.region()
+  area = Shape { kind, width: 1 + rng.below(80), height: 1 + rng.below(80) }.region()
   filled = pattern.fill(motif.parse(bands[rng.below(bands.size)]), area)
   for part in parts.find(pattern.outline(area).union(filled)) {
     check_split(part, any_thread(edit rng))
@@ -115,7 +115,7 @@ test "one stitch too many isn't left as a scrap" {
 }
 
 test "the heart's pieces are few, full and compact" {
-  area = Shape { outline: :heart, width: 48, height: 42 }.region()
+  area = Shape { kind: :heart, width: 48, height: 42 }.region()
   heart = parts.find(pattern.fill(motif.parse(lattice), area))[0]
   thread = Thread(Gauge { count: 14, spare: 15 }, 50)
   check_split(heart, thread)

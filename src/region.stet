@@ -192,14 +192,14 @@ pub fn parse(text: Str) -> Region {
   region
 }
 
-pub type Outline = rectangle | oval | diamond | heart
+pub type ShapeKind = rectangle | oval | diamond | heart
 
-// An outline stretched to a size in squares, written as in heart:40x36.
-pub data Shape { outline: Outline, width: Extent, height: Extent }
+// A kind of shape, stretched to a size in squares, written as in heart:40x36.
+pub data Shape { kind: ShapeKind, width: Extent, height: Extent }
   where is_within_limit(width, height)
 
 pub Shape is Shown {
-  fn text(self) -> Text { "{@outline.name}:{@width}x{@height}" }
+  fn text(self) -> Text { "{@kind.name}:{@width}x{@height}" }
 }
 
 pub Shape is FromText {
@@ -211,18 +211,18 @@ pub Shape is FromText {
     width = try Extent.of(try across.to_int())
     height = try Extent.of(try down.to_int())
     if not is_within_limit(width, height) { return none }
-    Shape { outline: try Outline.from_name(name), width, height }
+    Shape { kind: try ShapeKind.from_name(name), width, height }
   }
 }
 
-// Whether the center of the square at (x,y) is in the outline or on it. This is none for a heart,
-// which has no definition but `is_in_heart`.
+// Whether the center of the square at (x,y) is in the shape or on its edge. This is none for a
+// heart, which has no definition but `is_in_heart`.
 spec fn Shape.encloses(self, x: Int, y: Int) -> Bool? {
   w: Int = @width
   h: Int = @height
   dx = 2 * x + 1 - w
   dy = 2 * y + 1 - h
-  match @outline {
+  match @kind {
     :rectangle => true
     :oval => (dx * h) * (dx * h) + (dy * w) * (dy * w) <= (w * h) * (w * h)
     :diamond => dx.abs() * h + dy.abs() * w <= w * h
@@ -243,7 +243,7 @@ fn Shape.has(self, x: Int, y: Int) -> Bool {
   radius = i128(@width * @height)
   across = i128(sideways * @height)
   down = i128(downward.abs() * @width)
-  match @outline {
+  match @kind {
     :rectangle => true
     :oval => across * across + down * down <= radius * radius
     :diamond => across + down <= radius

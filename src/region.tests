@@ -19,7 +19,7 @@ test "a chart with a stray mark or no squares is refused" {
   expect parse(each("", "..\n..")) fails Mistake.overall(_)
 }
 
-test "each outline" {
+test "each kind of shape has its own squares" {
   expect picture_of("rectangle:3x2") == ["###", "###"]
   expect picture_of("oval:8x4") == [".######.", "########", "########", ".######."]
   expect picture_of("diamond:5x5") == ["..#..", ".###.", "#####", ".###.", "..#.."]
@@ -36,20 +36,20 @@ test "each outline" {
   ]
 }
 
-test "a shape needs a known outline and a size that can exist" {
+test "a shape needs a known kind and a size that can exist" {
   expect Shape.read(each("oval", "oval:3", "egg:3x3", "oval:0x3", "oval:3x-1", "oval:3x3x3"))
     is none
   expect Shape.read("oval:9999999999x9999999999") is none
 }
 
 test "a shape may have 500,000 squares, and no more" {
-  outline = each(Outline.all).name
+  kind = each(ShapeKind.all).name
   for size in ["1000x500", "500x1000", "707x707", "1x500000", "500000x1"] {
-    expect Shape.read("{outline}:{size}") is not none
+    expect Shape.read("{kind}:{size}") is not none
   }
 
   for size in ["1001x500", "1000x501", "708x707", "1x500001", "500001x1", "4294967296x4294967296"] {
-    expect Shape.read("{outline}:{size}") is none
+    expect Shape.read("{kind}:{size}") is none
   }
 }
 

@@ -6,7 +6,7 @@ import ./pattern
 import ./region { Shape }
 import ./thread { Gauge, Thread }
 
-// A stitch in a patch of fabric that's so small that generated ones often meet.
+// A stitch in a corner of the fabric that's so small that generated ones often meet.
 pub type Coordinate = Int where 0 <= it <= 4
 pub data Sample { x: Coordinate, y: Coordinate, slant: Slant }
 
@@ -56,7 +56,7 @@ pub fn comb(edit rng: random.Rng) -> Set<Stitch> {
 }
 
 pub fn repeated(chart: Str, width: Int, height: Int) -> Set<Stitch> {
-  pattern.fill(motif.parse(chart), Shape { outline: :rectangle, width, height }.region())
+  pattern.fill(motif.parse(chart), Shape { kind: :rectangle, width, height }.region())
 }
 
 // Returns the stitches of a chart, which mustn't have any along its bottom or right edge.

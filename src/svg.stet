@@ -1,4 +1,4 @@
-// The pieces that all the pictures are made of. Sizes are in pixels.
+// The elements that all the pictures are made of. Sizes are in pixels.
 import markup
 import ./grid { Hole, Stitch }
 
@@ -84,14 +84,14 @@ pub fn Swatch.lines(self, stitches: [Stitch], color: Str, width: Int) -> Html {
   "<path class='stitches' d='{path}' stroke='{color}' stroke-width='{width}'/>\n"
 }
 
-// A patch this many squares each way has at most 16,384 stitches, with about ten dots to each.
-const patch_size = 64
+// A tile this many squares each way has at most 16,384 stitches, with about ten dots to each.
+const tile_size = 64
 
-// Draws dropped stitches, with a path for each patch of fabric. Paths that each wandered over the
+// Draws dropped stitches, with a path for each tile of fabric. Paths that each wandered over the
 // whole map could have few enough dots too, but Chromium takes minutes to draw those.
 pub fn Swatch.dotted_lines(self, stitches: [Stitch], color: Str, width: Int) -> Html {
-  patches = stitches.group_by(stitch => (stitch.first.x / patch_size, stitch.first.y / patch_size))
-  paths = patches.map((_, patch) => @lines(patch, color, width))
+  tiles = stitches.group_by(stitch => (stitch.first.x / tile_size, stitch.first.y / tile_size))
+  paths = tiles.map((_, tile) => @lines(tile, color, width))
   "<g class='dropped' stroke-dasharray='1 5'>{Html.join(paths)}</g>\n"
 }
 
@@ -128,9 +128,9 @@ pub fn heading(baseline: Int, size: Int, words: Str) -> Html {
 // Draws a line of text below the title.
 pub fn caption(words: Str) -> Html { "<text x='26' y='58' font-size='13'>{words}</text>\n" }
 
-// Moves a group of pieces right and down.
-pub fn placed(x: Int, y: Int, pieces: [Html]) -> Html {
-  "<g transform='translate({x} {y})'>\n{Html.join(pieces)}</g>\n"
+// Moves a group of elements right and down.
+pub fn placed(x: Int, y: Int, elements: [Html]) -> Html {
+  "<g transform='translate({x} {y})'>\n{Html.join(elements)}</g>\n"
 }
 
 // Returns a whole file.

@@ -3,7 +3,7 @@ import ./grid { Hole, Stitch }
 
 pub type Count = Int where 1 <= it <= 100, "has to be from 1 to 100"
 pub type Spare = Int where 0 <= it <= 100, "has to be from 0 to 100"
-pub type Cut = Int where 1 <= it <= 10_000, "has to be from 1 to 10,000"
+pub type ThreadLength = Int where 1 <= it <= 10_000, "has to be from 1 to 10,000"
 
 // The fabric has `count` squares to the inch, and each thread needs `spare` for its ends and for
 // the fabric's thickness.
@@ -80,12 +80,12 @@ fn root_rounded_up(square: Int) -> Int {
 }
 
 // The longest thread that the stitcher will cut. Any one stitch fits it.
-pub type Thread { pub readonly gauge: Gauge, pub readonly cm: Cut }
+pub type Thread { pub readonly gauge: Gauge, pub readonly cm: ThreadLength }
   claim @gauge.covers(@cm, 0, 1) and @gauge.covers(@cm, 1, 0)
 
 pub data TooShort { shortest: Int }
 
-pub fn Thread.new(gauge: Gauge, cm: Cut) -> Thread {
+pub fn Thread.new(gauge: Gauge, cm: ThreadLength) -> Thread {
   claim succeeds == gauge.covers(cm, 0, 1)
   claim if succeeds { result.gauge == gauge and result.cm == cm }
 

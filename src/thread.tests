@@ -40,7 +40,7 @@ test "stitches fit a thread of just their length, and no shorter" (
   stitches = some_stitches(straight, Int(diagonal) + 1)
   cm = gauge.length(stitches)
   expect Thread(gauge, cm).fits(stitches)
-  shorter = Cut.of(cm - 1) else return
+  shorter = ThreadLength.of(cm - 1) else return
   expect not (Thread(gauge, shorter).fits(stitches) catch TooShort(_) { false })
 }
 

@@ -19,8 +19,8 @@ SVG = "{http://www.w3.org/2000/svg}"
 WIDEST_DIGIT = 6.4  # This is a ruler's digit in DejaVu Sans, the widest of the usual fonts.
 EARLIER = "earlier pieces of this part"
 
-# What --count, --spare and --thread say. `cut` is None without --thread.
-Thread = namedtuple("Thread", "count spare cut")
+# What --count, --spare and --thread say. `cm` is None without --thread.
+Thread = namedtuple("Thread", "count spare cm")
 
 
 def stitch(a, b):
@@ -69,14 +69,14 @@ def expected_edge(squares):
     }
 
 
-def is_in_shape(outline, u, v):
+def is_in_shape(kind, u, v):
     """`u` and `v` run from -1 to 1. Returns None for a point that's too close to a heart's edge."""
-    if outline == "heart":
+    if kind == "heart":
         # Each half is swept out by its lobe, as that shrinks and slides down to the tip.
         sizes = (step / 500 for step in range(501))
         gap = min(math.dist((abs(u), v), (0.48 * t, 1 - 1.48 * t)) - 0.52 * t for t in sizes)
         return None if abs(gap) < 0.002 else gap < 0
-    return {"rectangle": True, "oval": u * u + v * v <= 1, "diamond": abs(u) + abs(v) <= 1}[outline]
+    return {"rectangle": True, "oval": u * u + v * v <= 1, "diamond": abs(u) + abs(v) <= 1}[kind]
 
 
 def holes_of(stitches):
@@ -95,11 +95,11 @@ def length(stitches, thread):
 
 
 def fits(stitches, thread):
-    return thread is None or thread.cut is None or length(stitches, thread) <= thread.cut
+    return thread is None or thread.cm is None or length(stitches, thread) <= thread.cm
 
 
 def called_for(part, thread):
-    return math.ceil(Fraction(length(part, thread._replace(spare=0)), thread.cut - thread.spare))
+    return math.ceil(Fraction(length(part, thread._replace(spare=0)), thread.cm - thread.spare))
 
 
 def connected_parts(pattern):
@@ -343,7 +343,7 @@ def run(motif, thread, is_outlined, *options):
     if thread:
         options += ("--count", str(thread.count))
         options += ("--spare", str(thread.spare)) if thread.spare != 15 else ()
-        options += ("--thread", str(thread.cut)) if thread.cut else ()
+        options += ("--thread", str(thread.cm)) if thread.cm else ()
     Path("motif").write_text("\n".join(motif))
     command = [os.environ["PROGRAM"], "motif", *options, "-o", "out"]
     return subprocess.check_output(command, text=True).splitlines()
@@ -421,16 +421,16 @@ def check_chart(motif, squares, least, thread=None, is_outlined=False):
     check_output(lines, pattern, trimmed, least, thread, is_outlined)
 
 
-def check_shape(motif, outline, width, height, least, thread=None, is_outlined=False):
+def check_shape(motif, kind, width, height, least, thread=None, is_outlined=False):
     """Leaves out --min-stitches if `least` is None."""
     options = [] if least is None else ["--min-stitches", str(least)]
-    lines = run(motif, thread, is_outlined, "--shape", f"{outline}:{width}x{height}", *options)
+    lines = run(motif, thread, is_outlined, "--shape", f"{kind}:{width}x{height}", *options)
     squares = read_shading(ElementTree.parse("out/pattern.svg").getroot())
     everywhere = {(x, y) for x in range(width) for y in range(height)}
     assert squares and squares <= everywhere
     for x, y in everywhere:
         center = Fraction(2 * x + 1, width) - 1, Fraction(2 * y + 1, height) - 1
-        assert is_in_shape(outline, *center) in [None, (x, y) in squares], f"square {x},{y} is wrong"
+        assert is_in_shape(kind, *center) in [None, (x, y) in squares], f"square {x},{y} is wrong"
     pattern = expected_pattern(motif, squares, width, height)
     check_output(lines, pattern, squares, least or 0, thread, is_outlined)
 
@@ -451,8 +451,8 @@ def random_thread(rng):
     """Most of these are short enough to split a small pattern, and some take only one stitch."""
     uncut = Thread(rng.choice([1, 5, 14, rng.randint(1, 100)]), rng.choice([0, 15, 100]), None)
     shortest = length([stitch((0, 0), (1, 1))], uncut)
-    cut = shortest + rng.choice([0, 1, 2, 3, 5, 10, 20, 50])
-    return uncut if rng.random() < 0.1 else uncut._replace(cut=cut)
+    cm = shortest + rng.choice([0, 1, 2, 3, 5, 10, 20, 50])
+    return uncut if rng.random() < 0.1 else uncut._replace(cm=cm)
 
 
 rng = random.Random(1)
@@ -462,12 +462,12 @@ for case in range(150):
     print("case", case, flush=True)
     check_chart(random_motif(rng), squares or {(0, 0)}, rng.randint(0, 6))
 
-for outline in ["rectangle", "oval", "diamond", "heart"]:
+for kind in ["rectangle", "oval", "diamond", "heart"]:
     sizes = [(1, 1), (2, 2), (1, 9), (12, 1), (12, 2), (15, 5), (48, 42)]
     sizes += [(rng.randint(1, 20), rng.randint(1, 20)) for _ in range(8)]
     for width, height in sizes:
-        print(outline, width, height, flush=True)
-        check_shape(random_motif(rng), outline, width, height, rng.choice([None, None, 2, 5]))
+        print(kind, width, height, flush=True)
+        check_shape(random_motif(rng), kind, width, height, rng.choice([None, None, 2, 5]))
 
 # Over a thousand journeys start side by side. The next run has to clear all their diagrams.
 check_shape([". .", "|", ". .", "", ". ."], "rectangle", 40, 50, None)
@@ -505,10 +505,10 @@ for case in range(150):
     print("case with an outline", case, flush=True)
     check_chart(random_motif(rng), squares or {(0, 0)}, least, thread, is_outlined=True)
 
-for outline in ["rectangle", "oval", "diamond", "heart"]:
+for kind in ["rectangle", "oval", "diamond", "heart"]:
     for width, height in [(1, 1), (12, 2), (15, 5), (20, 18)]:
-        print(outline, width, height, "with an outline", flush=True)
-        check_shape(random_motif(rng), outline, width, height, 5, is_outlined=True)
+        print(kind, width, height, "with an outline", flush=True)
+        check_shape(random_motif(rng), kind, width, height, 5, is_outlined=True)
 
 # A post rises from a gap's top right corner, above the hole where the gap's outline has to start.
 post = [". . . . . .", "", ". . . . . .", "      |", *[". . . . . .", ""] * 3, ". . . . . ."]
