@@ -1,3 +1,4 @@
+import ./charts
 import ./samples { drawn, repeated, subsets }
 import ./summary
 
@@ -10,7 +11,7 @@ fn lines_in(panel: Str, side: Str) -> List<Text> {
 }
 
 test "the front is numbered in order, with the side branch in the first panel" {
-  journey = Journey(drawn(". . . . .\n    |\n.-.-.-.-.\n\n. . . . .").keys())
+  journey = Journey(drawn(charts.spur).keys())
   entry = plan.Entry { number: 1, piece: 1, pieces: 1, journey }
   picture = draw(summary.journey_line(entry, none), journey)
   (way_out, some(way_home)) = picture.cut_text("The way home") else panic("there's one panel")
@@ -36,7 +37,7 @@ fn check_tags_apart(panel: Str) {
 
 test "no number hides another, even where every stitch is there" {
   size = each(1, 4, 9)
-  picture = draw("Journey 1", Journey(repeated(".-.\n|X\n. .", size, size).keys()))
+  picture = draw("Journey 1", Journey(repeated(charts.densest, size, size).keys()))
   for panel in picture.split_text("The way home") { check_tags_apart(panel) }
 }
 
@@ -44,7 +45,7 @@ test "no number hides another, even where every stitch is there" {
 test "no number hides another, whatever the stitches and however long the numbers" {
   number = 10.pow(each(0..10))
   (width, height) = each((2, 1), (1, 2))
-  for part in subsets(repeated(".-.\n|X\n. .", width, height).keys()) {
+  for part in subsets(repeated(charts.densest, width, height).keys()) {
     swatch = Swatch.around(part.keys(), scale_for(part, number))
     labels = part.map(stitch => {
       label(swatch, Arrow { number, tail: stitch.first, tip: stitch.last(), leg: :out }, part)

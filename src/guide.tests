@@ -1,3 +1,4 @@
+import ./charts
 import ./samples { drawn }
 
 fn Panel.text(self) -> Text {
@@ -8,7 +9,7 @@ fn Panel.text(self) -> Text {
 }
 
 test "the way home begins on the back after an odd number of passes" {
-  guide = of(Journey(drawn(". .\n \\\n. .").keys()))
+  guide = of(Journey(drawn(charts.slope).keys()))
   expect guide.way_out.text() == " | 1:out(0,0)(1,1) | "
   expect guide.way_home.text() == "(0,0)-(1,1) |  | home(1,1)(0,0)"
 }

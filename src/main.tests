@@ -5,13 +5,11 @@ import server/scenarios {
   CommandResult, check_concurrent, main_host, read_file, run_command, write_file,
 }
 import sim
-
-const lattice: [u8] = embed "../examples/lattice.motif"
-const vine: [u8] = embed "../examples/vine.motif"
+import ./charts
 
 fn with_tool(scene: fn()) {
   files: List<(Str, [u8])> = [
-    ("slope", ". .\n \\\n. .\n"),
+    ("slope", charts.slope),
     ("corner", "##\n.#\n"),
     ("broken", ".-.\n -\n. .\n"),
   ]
@@ -135,7 +133,7 @@ test "a wrong command line is explained" with scenarios {
 
 test "with --count, each journey has a length, and they're added up" with scenarios {
   with_tool(() => {
-    write_file("vine", vine)
+    write_file("vine", charts.vine)
     expect run_command("vine --shape rectangle:16x6 --count 14 --out out") == CommandResult {
       stdout: """
         48 stitches in 1 journey, 0 parts dropped
@@ -159,11 +157,9 @@ test "with --count, each journey has a length, and they're added up" with scenar
   })
 }
 
-const line_chart = ". .\n\n.-.\n\n. .\n"
-
 test "a thread that's too short for a diagonal is refused, whatever the motif" with scenarios {
   with_tool(() => {
-    write_file("line", line_chart)
+    write_file("line", charts.line)
     expect run_command("line --shape rectangle:4x2 --count 6 --thread 16 --out out")
       == refusal("--thread is too short for one diagonal stitch, which takes 17 cm")
     expect not main_host().run_function(() => io.exists("out"))
@@ -175,7 +171,7 @@ test "a thread that's too short for a diagonal is refused, whatever the motif" w
 
 test "a line is split into threads that it fills exactly" with scenarios {
   with_tool(() => {
-    write_file("line", line_chart)
+    write_file("line", charts.line)
     expect run_command("line -s rectangle:700x2 --count 14 --thread 127 --spare 0 -o out")
       == CommandResult {
         stdout: """
@@ -191,7 +187,7 @@ test "a line is split into threads that it fills exactly" with scenarios {
 
 test "the longest thread is still allowed" with scenarios {
   with_tool(() => {
-    write_file("line", line_chart)
+    write_file("line", charts.line)
     expect run_command("line --shape rectangle:3930x2 --count 1 --thread 10000 --out out")
       == CommandResult {
         stdout: """
@@ -214,7 +210,7 @@ test "--help says that the spare has to cover the fabric's thickness" with scena
 
 test "lengths leave the thickness to the spare, even on fine fabric" with scenarios {
   with_tool(() => {
-    write_file("line", line_chart)
+    write_file("line", charts.line)
     expect run_command("line --shape rectangle:818x2 --count 32 --thread 100 --spare 35 --out out")
       == CommandResult {
         stdout: """
@@ -230,7 +226,7 @@ test "lengths leave the thickness to the spare, even on fine fabric" with scenar
 
 test "the README's spare covers the heart's ends, and cloth that's 0.3 mm thick" with scenarios {
   with_tool(() => {
-    write_file("lattice", lattice)
+    write_file("lattice", charts.lattice)
     outcome = run_command("lattice -s heart:48x42 -m 4 --count 32 --thread 100 --spare 40 -o out")
     journeys = outcome.stdout.lines().filter(line => line.starts_with("Journey"))
     sizes = journeys.filter_map(line => line.words().get(2)?.to_int())
@@ -240,7 +236,7 @@ test "the README's spare covers the heart's ends, and cloth that's 0.3 mm thick"
 
 test "the README's heart is split into the pieces that it shows" with scenarios {
   with_tool(() => {
-    write_file("lattice", lattice)
+    write_file("lattice", charts.lattice)
     expect run_command("lattice -s heart:48x42 -m 4 --count 14 --thread 50 -o out")
       == CommandResult {
         stdout: """
@@ -317,7 +313,7 @@ test "a part's pieces are numbered together, and each shows the work that it joi
 test "a part that just fits keeps its route, and one that's split starts at its top"
     with scenarios {
   with_tool(() => {
-    write_file("roof", ". . .\n / \\\n. . .\n")
+    write_file("roof", charts.roof)
     expect run_command("roof -s rectangle:2x1 --count 5 --thread 18 -o whole") == CommandResult {
       stdout: """
         2 stitches in 1 journey, 0 parts dropped
@@ -349,7 +345,7 @@ fn map_colors() -> List<Text> {
 
 test "whole journeys that cross have different colors on the map" with scenarios {
   with_tool(() => {
-    write_file("trellis", ". . .\n X\n. . .\n   X\n. . .\n")
+    write_file("trellis", charts.trellis)
     expect run_command("trellis --shape rectangle:6x4 --out out") == CommandResult {
       stdout: """
         24 stitches in 9 journeys, 0 parts dropped
@@ -373,7 +369,7 @@ test "whole journeys that cross have different colors on the map" with scenarios
 
 test "so have the pieces of two parts that are woven together" with scenarios {
   with_tool(() => {
-    write_file("crosses", ". .\n X\n. .\n")
+    write_file("crosses", charts.crosses)
     expect run_command("crosses --shape rectangle:24x16 --count 14 --thread 50 -o out").exit_code
       == 0
     colors = map_colors()
@@ -381,11 +377,9 @@ test "so have the pieces of two parts that are woven together" with scenarios {
   })
 }
 
-const plus_chart = ". . . . .\n\n. . . . .\n    |\n. .-.-. .\n    |\n. . . . .\n\n. . . . .\n"
-
 test "with --outline, the edge is the last journey, and is in every picture" with scenarios {
   with_tool(() => {
-    write_file("plus", plus_chart)
+    write_file("plus", charts.plus)
     expect run_command("plus --shape rectangle:4x4 --outline --out out") == CommandResult {
       stdout: """
         20 stitches in 2 journeys, 0 parts dropped
@@ -413,7 +407,7 @@ test "with --outline, the edge is the last journey, and is in every picture" wit
 
 test "an outline has a length, which is in the total" with scenarios {
   with_tool(() => {
-    write_file("plus", plus_chart)
+    write_file("plus", charts.plus)
     expect run_command("plus --shape rectangle:12x4 --count 14 --outline --out out")
       == CommandResult {
         stdout: """
@@ -431,7 +425,7 @@ test "an outline has a length, which is in the total" with scenarios {
 
 test "--min-stitches never drops an outline" with scenarios {
   with_tool(() => {
-    write_file("plus", plus_chart)
+    write_file("plus", charts.plus)
     expect run_command("plus --shape rectangle:4x4 --min-stitches 100 --outline --out out")
       == CommandResult {
         stdout: """
@@ -469,7 +463,7 @@ test "an outline follows a diamond's steps" with scenarios {
 
 test "a gap in the region has an outline of its own" with scenarios {
   with_tool(() => {
-    write_file("plus", plus_chart)
+    write_file("plus", charts.plus)
     write_file(
       "frame",
       ["############\n", "####....####\n", "############\n"].map(row => row.repeat(4)).join(""),
@@ -510,7 +504,7 @@ test "so has each island, even if none of the motif fits" with scenarios {
 
 test "an outline that's too long for the thread is split" with scenarios {
   with_tool(() => {
-    write_file("plus", plus_chart)
+    write_file("plus", charts.plus)
     expect run_command("plus -s rectangle:4x4 --outline --count 5 --thread 28 -o out")
       == CommandResult {
         stdout: """
@@ -542,7 +536,7 @@ test "a motif that touches the outline shares its thread, and no stitch is sewn 
 
 test "stripes and their outline are one journey, if they just fit the thread" with scenarios {
   with_tool(() => {
-    write_file("stripes", ". .\n|\n. .\n")
+    write_file("stripes", charts.stripes)
     expect run_command("stripes --shape rectangle:12x5 --outline --count 14 --thread 48 --out out")
       == CommandResult {
         stdout: """
@@ -558,8 +552,8 @@ test "stripes and their outline are one journey, if they just fit the thread" wi
 test "bands inside an outline take few more threads than their length calls for" with scenarios {
   (chart, options, most) = each(
     // It calls for 9.
-    (". . .\n \\ /\n. . .\n\n. . .\n", "--shape rectangle:80x60 --thread 80", 10),
-    (". .\n|\n. .\n", "--shape rectangle:200x200 --thread 200", 38),  // It calls for 35.
+    (charts.zigzags, "--shape rectangle:80x60 --thread 80", 10),
+    (charts.stripes, "--shape rectangle:200x200 --thread 200", 38),  // It calls for 35.
   )
 
   with_tool(() => {
@@ -571,7 +565,7 @@ test "bands inside an outline take few more threads than their length calls for"
 
 test "zigzags inside an outline are split into these ten pieces" with scenarios {
   with_tool(() => {
-    write_file("zigzags", ". . .\n \\ /\n. . .\n\n. . .\n")
+    write_file("zigzags", charts.zigzags)
     options = "--shape rectangle:80x60 --outline --count 32 --thread 80"
     expect run_command("zigzags {options} --out out") == CommandResult {
       stdout: """

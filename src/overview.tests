@@ -1,3 +1,4 @@
+import ./charts
 import ./samples { drawn, repeated }
 import ./thread { Gauge, Thread }
 
@@ -39,7 +40,7 @@ test "row 10,000 has its whole number on the map" {
 // Chromium draws a path solid if it would have over a million dots.
 test "a map's 360,600 dropped stitches are few enough to a path to be dotted" {
   area = region.Shape { kind: :rectangle, width: 300, height: 300 }.region()
-  picture = map(area, plan.make(repeated(".-.\n|X|\n.-.", 300, 300), 1_000_000))
+  picture = map(area, plan.make(repeated(charts.densest, 300, 300), 1_000_000))
   dropped = picture.cut_text("stroke-dasharray='1 5'>").1 else panic("nothing is dotted")
   counts = dropped.cut_text("</g>").0.split_text("<path").map(path => path.count("M"))
   expect counts.sum() == 360_600

@@ -1,3 +1,4 @@
+import ./charts
 import ./plan { Plan }
 import ./samples { Sample, Spool, repeated, scattered }
 import ./thread { Gauge, Thread }
@@ -34,13 +35,13 @@ test "journeys that share a hole or cross have different colors" (
 }
 
 test "so do those of woven patterns, split or not" (spool: Spool?) {
-  chart = each(". .\n X\n. .", ". . .\n X\n. . .\n   X\n. . .")
+  chart = each(charts.crosses, charts.trellis)
   check_colors(plan.make(repeated(chart, 12, 9), 1, spool.map(one => one.thread())))
 }
 
 test "so do eight that meet at every hole" {
   one_stitch = Thread(Gauge { count: 1, spare: 0 }, 8)
-  check_colors(plan.make(repeated(".-.\n|X|\n.-.", 12, 12), 1, one_stitch))
+  check_colors(plan.make(repeated(charts.densest, 12, 12), 1, one_stitch))
 }
 
 // A color that's always written as #rrggbb can't be the same as another under two names.
@@ -52,7 +53,7 @@ test "no two colors have one code, and none is that of the dropped parts" {
 }
 
 test "journeys that don't touch take the usual colors in turn" {
-  colors = codes_for(plan.make(repeated(". .\n|\n. .", 8, 1), 1).entries())
+  colors = codes_for(plan.make(repeated(charts.stripes, 8, 1), 1).entries())
   named: List<Text> = Named.all.map(color => "{color.code}")
   expect colors == named[..7] + named[..2]
 }

@@ -1,13 +1,14 @@
+import ./charts
 import ./samples { Sample, drawn, scattered }
 
 fn sizes(chart: Str) -> List<Int> { find(drawn(chart)).map(part => part.size) }
 
 test "lines that share a hole are one part" {
   expect sizes(". . .\n \\ /\n. . .\n / \\\n. . .") == [4]
-  expect sizes(".-. .-.-.\n\n.-.-.-. .\n\n. . . . .") == [1, 2, 3]
+  expect sizes(charts.three_lines) == [1, 2, 3]
 }
 
-test "diagonals that only cross are two parts" { expect sizes(". .\n X\n. .") == [1, 1] }
+test "diagonals that only cross are two parts" { expect sizes(charts.crosses) == [1, 1] }
 
 test "an empty pattern has no parts" { expect find(Set()).is_empty() }
 

@@ -1,3 +1,4 @@
+import ./charts
 import ./motif
 import ./region
 
@@ -6,7 +7,7 @@ fn filled(motif_chart: Str, region_chart: Str) -> Text {
 }
 
 test "a motif is repeated over the region's squares only" {
-  expect filled(". .\n \\\n. .", "##\n.#") == "(0,0)-(1,1) (1,0)-(2,1) (1,1)-(2,2)"
+  expect filled(charts.slope, "##\n.#") == "(0,0)-(1,1) (1,0)-(2,1) (1,1)-(2,2)"
 }
 
 test "repeats share the stitches between them, and keep those on the region's edge" {

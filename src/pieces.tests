@@ -1,13 +1,10 @@
 import random
+import ./charts
 import ./motif
 import ./pattern
 import ./region { Shape, ShapeKind }
-import ./samples { Sample, Spool, comb, holding, repeated, scattered, subsets }
+import ./samples { Sample, Spool, comb, holding, holes_of, repeated, scattered, subsets }
 import ./thread { Gauge }
-
-fn holes_of(stitches: [Stitch]) -> Set<Hole> {
-  Set.of(stitches.map(stitch => stitch.first) + stitches.map(stitch => stitch.last()))
-}
 
 // How many threads the length of the part's stitches calls for.
 fn called_for(part: [Stitch], thread: Thread) -> Int {
@@ -50,11 +47,8 @@ test "so do those of a split that starts at a chosen hole" (samples: List<Sample
   }
 }
 
-const lattice: Str = embed "../examples/lattice.motif"
-const vine: Str = embed "../examples/vine.motif"
-
 test "so do those of dense, open and branching patterns" {
-  chart = each(lattice, vine, ".-.\n|X\n. .", ".-. .\n|\n. .-.")
+  chart = each(charts.lattice, charts.vine, charts.densest, ".-. .\n|\n. .-.")
   for part in parts.find(repeated(chart, 17, 12)) {
     for room in [2, 3, 7, 20, 60] { check_split(part, holding(room)) }
   }
@@ -63,7 +57,7 @@ test "so do those of dense, open and branching patterns" {
 // With room for under three stitches, a diagonal is over half a thread, and may be left by itself.
 test "so do those of every pattern in two squares, with the shortest threads" {
   thread = Thread(Gauge { count: each(8, 11, 13, 15, 18), spare: 0 }, 1)
-  for stitches in subsets(repeated(".-.\n|X\n. .", 2, 1).keys()) {
+  for stitches in subsets(repeated(charts.densest, 2, 1).keys()) {
     for part in parts.find(stitches) { check_split(part, thread) }
   }
 }
@@ -80,13 +74,7 @@ test "so do those of any comb" (seed: u64) {
   for part in parts.find(comb(edit rng)) { check_split(part, any_thread(edit rng)) }
 }
 
-const bands: List<Text> = [
-  ".-.\n\n. .",
-  ". .\n|\n. .",
-  ". .\n \\\n. .",
-  ". .\n /\n. .",
-  ". . .\n \\ /\n. . .\n\n. . .",
-]
+const bands: List<Text> = [charts.rows, charts.stripes, charts.slope, charts.rise, charts.zigzags]
 
 test "so do those of bands inside any outline" (seed: u64, kind: ShapeKind) {
   var rng = random.new(seed)
@@ -98,7 +86,7 @@ test "so do those of bands inside any outline" (seed: u64, kind: ShapeKind) {
 }
 
 test "a straight line takes the fewest threads" {
-  (chart, across, down) = each((".-.\n\n. .", 1, 0), (". .\n|\n. .", 0, 1), (". .\n /\n. .", 1, 1))
+  (chart, across, down) = each((charts.rows, 1, 0), (charts.stripes, 0, 1), (charts.rise, 1, 1))
   for size in 1..=40 {
     found = parts.find(repeated(chart, max(size * across, 1), max(size * down, 1)))
     line = found.first_where(part => part.size == size) else panic("there's a line that long")
@@ -110,13 +98,13 @@ test "a straight line takes the fewest threads" {
 }
 
 test "one stitch too many isn't left as a scrap" {
-  line = parts.find(repeated(".-.\n\n. .", 41, 1))[0]
+  line = parts.find(repeated(charts.rows, 41, 1))[0]
   expect split(line, holding(40), parts.top_of(line)).map(piece => piece.stitches.size) == [11, 30]
 }
 
 test "the heart's pieces are few, full and compact" {
   area = Shape { kind: :heart, width: 48, height: 42 }.region()
-  heart = parts.find(pattern.fill(motif.parse(lattice), area))[0]
+  heart = parts.find(pattern.fill(motif.parse(charts.lattice), area))[0]
   thread = Thread(Gauge { count: 14, spare: 15 }, 50)
   check_split(heart, thread)
 

@@ -1,21 +1,22 @@
+import ./charts
 import ./pattern as patterns
 import ./region
-import ./samples { Sample, Spool, drawn, holding, scattered }
+import ./samples { Sample, Spool, drawn, holding, holes_of, scattered }
 
 test "a part of exactly the chosen size is kept" {
-  plan = make(drawn(".-. .-.-.\n\n.-.-.-. .\n\n. . . . ."), 2)
+  plan = make(drawn(charts.three_lines), 2)
   expect plan.entries().map(entry => entry.journey.part.size) == [2, 3]
   expect plan.dropped.map(part => part.size) == [1]
 }
 
 test "everything may be dropped, and there may be nothing to drop" {
-  plan = make(drawn(". .\n X\n. ."), 2)
+  plan = make(drawn(charts.crosses), 2)
   expect plan.kept.is_empty() and plan.dropped.size == 2
   expect make(Set(), 1).kept.is_empty() and make(Set(), 1).dropped.is_empty()
 }
 
 test "a journey goes out, along a side branch, and home" {
-  journey = Journey(drawn(". . . . .\n    |\n.-.-.-.-.\n\n. . . . .").keys())
+  journey = Journey(drawn(charts.spur).keys())
   expect journey.start() == Hole { x: 0, y: 1 }
   expect journey.legs().map(leg => leg.name).join(" ")
     == "out out branch branch out out home home home home"
@@ -48,12 +49,14 @@ test "only a part that's too long is split, and its small pieces aren't dropped"
 
 test "a journey can start at any of its part's holes" (samples: List<Sample>) {
   for part in parts.find(scattered(samples)) {
-    for hole in part.flat_map(stitch => [stitch.first, stitch.last()]) {
+    for hole in holes_of(part) {
       journey = Journey(part, hole)
       expect journey.start() == hole and journey.passes.size == 2 * part.size
     }
   }
 }
+
+const three_islands = "###..#\n###\n....#"
 
 fn outline_of(chart: Str) -> Set<Stitch> { patterns.outline(region.parse(chart)) }
 
@@ -63,14 +66,14 @@ fn Plan.sizes_and_starts(self) -> List<Text> {
 
 test "outlines come last, in the order of their top holes, and none is dropped" {
   inner = drawn(". . . .\n\n. .-. .\n\n. . . .")
-  outline = outline_of("###..#\n###\n....#")
+  outline = outline_of(three_islands)
   outlines: List<Text> = ["10 from (0,0)", "4 from (5,0)", "4 from (4,2)"]
   expect make(inner, 1, outline: outline).sizes_and_starts() == ["1 from (1,1)"] + outlines
   expect make(each(inner, Set()), 100, outline: outline).sizes_and_starts() == outlines
 }
 
 test "the order of outlines doesn't depend on the order of their stitches" {
-  backward = Set.of(outline_of("###..#\n###\n....#").keys().reversed())
+  backward = Set.of(outline_of(three_islands).keys().reversed())
   expect make(Set(), 1, outline: backward).sizes_and_starts()
     == ["10 from (0,0)", "4 from (5,0)", "4 from (4,2)"]
 }
@@ -111,13 +114,11 @@ test "an outline is all sewn, and the parts that don't touch it are planned as t
   expect outline.all(stitch => sewn.count(other => other == stitch) == 1)
 
   plain = make(scattered(samples), least, thread)
-  holes = Set.of(outline.keys().flat_map(stitch => [stitch.first, stitch.last()]))
+  holes = holes_of(outline.keys())
   untouched = plain.kept.filter(kept => is_clear_of(kept.part, holes))
   expect plan.kept[..untouched.size] == untouched
   expect plan.kept[untouched.size..].all(kept => not is_clear_of(kept.part, holes))
   expect plan.dropped == plain.dropped.filter(part => is_clear_of(part, holes))
 }
 
-fn is_clear_of(part: Part, holes: Set<Hole>) -> Bool {
-  not part.any(stitch => holes.has(stitch.first) or holes.has(stitch.last()))
-}
+fn is_clear_of(part: Part, holes: Set<Hole>) -> Bool { not holes_of(part).has_any(holes) }

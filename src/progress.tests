@@ -1,7 +1,8 @@
+import ./charts
 import ./samples { repeated }
 
 test "all that's within a square of a stitch is found, wherever the cells' edges fall" {
-  sewn = repeated(".-.\n|X|\n.-.", 18, 18).keys()
+  sewn = repeated(charts.densest, 18, 18).keys()
   var progress = Progress()
   progress.add(sewn)
   for stitch in sewn {

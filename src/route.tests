@@ -1,3 +1,4 @@
+import ./charts
 import ./parts
 import ./samples { Sample, drawn, repeated, scattered, subsets }
 
@@ -8,11 +9,10 @@ fn holes_visited(chart: Str) -> Text {
   ([passes[0].from] + passes.map(pass => pass.to)).map(hole => "{hole.x}{hole.y}").join(" ")
 }
 
-test "a single stitch is sewn there and back" { expect holes_visited(". .\n /\n. .") == "10 01 10" }
+test "a single stitch is sewn there and back" { expect holes_visited(charts.rise) == "10 01 10" }
 
 test "the route starts at an end of the longest line, and takes in a branch on the way out" {
-  expect holes_visited(". . . . .\n    |\n.-.-.-.-.\n\n. . . . .")
-    == "01 11 21 20 21 31 41 31 21 11 01"
+  expect holes_visited(charts.spur) == "01 11 21 20 21 31 41 31 21 11 01"
 }
 
 test "a loop is sewn all the way round, and then back" {
@@ -52,12 +52,12 @@ test "any part can be sewn from either end of its first stitch" (samples: List<S
 }
 
 test "every part that fits in two squares can be sewn" {
-  for stitches in subsets(repeated(".-.\n|X\n. .", 2, 1).keys()) {
+  for stitches in subsets(repeated(charts.densest, 2, 1).keys()) {
     for part in parts.find(stitches) { check_sews(part) }
   }
 }
 
 test "a dense part and a very long one can be sewn" {
-  check_sews(repeated(".-.\n|X\n. .", 25, 25).keys())
-  check_sews(repeated(". . .\n / \\\n. . .", 20_000, 1).keys())
+  check_sews(repeated(charts.densest, 25, 25).keys())
+  check_sews(repeated(charts.roof, 20_000, 1).keys())
 }

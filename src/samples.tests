@@ -14,6 +14,10 @@ pub fn scattered(samples: [Sample]) -> Set<Stitch> {
   Set.of(samples.map(s => Stitch { first: Hole { x: s.x, y: s.y }, slant: s.slant }))
 }
 
+pub fn holes_of(stitches: [Stitch]) -> Set<Hole> {
+  Set.of(stitches.map(stitch => stitch.first) + stitches.map(stitch => stitch.last()))
+}
+
 // A thread that's so short that generated parts are often split. It takes from 1 to 11 stitches.
 pub type Shortness = Int where 1 <= it <= 5
 pub data Spool { count: Shortness, extra: Shortness }
