@@ -367,7 +367,7 @@ test "whole journeys that cross have different colors on the map" with scenarios
   })
 }
 
-test "so have the pieces of two parts that are woven together" with scenarios {
+test "the pieces of two parts that are woven together have different colors" with scenarios {
   with_tool(() => {
     write_file("crosses", charts.crosses)
     expect run_command("crosses --shape rectangle:24x16 --count 14 --thread 50 -o out").exit_code
@@ -487,7 +487,7 @@ test "a gap in the region has an outline of its own" with scenarios {
   })
 }
 
-test "so has each island, even if none of the motif fits" with scenarios {
+test "each island has an outline, even if none of the motif fits" with scenarios {
   with_tool(() => {
     write_file("speck", large_motif(1, [" \\"]))
     write_file("islands", "...##\n#..#.\n")

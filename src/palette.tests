@@ -34,12 +34,12 @@ test "journeys that share a hole or cross have different colors" (
   check_colors(plan.make(scattered(samples), 1))
 }
 
-test "so do those of woven patterns, split or not" (spool: Spool?) {
+test "journeys that are woven together have different colors, split or not" (spool: Spool?) {
   chart = each(charts.crosses, charts.trellis)
   check_colors(plan.make(repeated(chart, 12, 9), 1, spool.map(one => one.thread())))
 }
 
-test "so do eight that meet at every hole" {
+test "eight journeys that meet at a hole have different colors" {
   one_stitch = Thread(Gauge { count: 1, spare: 0 }, 8)
   check_colors(plan.make(repeated(charts.densest, 12, 12), 1, one_stitch))
 }

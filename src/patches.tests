@@ -38,7 +38,7 @@ test "each patch is connected and fits, and cutting it leaves the rest connected
   for part in parts.find(scattered(samples)) { check_patches(part, spool.thread()) }
 }
 
-test "so is each of a comb's, where many wait and are taken in" (seed: u64) {
+test "a comb's patches are connected and fit, though many wait and are taken in" (seed: u64) {
   var rng = random.new(seed)
   for part in parts.find(comb(edit rng)) { check_patches(part, holding(30 + rng.below(31))) }
 }

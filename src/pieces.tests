@@ -41,13 +41,13 @@ test "any part's pieces fit, start on earlier work, couldn't share a thread and 
   for part in parts.find(scattered(samples)) { check_split(part, spool.thread()) }
 }
 
-test "so do those of a split that starts at a chosen hole" (samples: List<Sample>, spool: Spool) {
+test "a split from any of the part's holes keeps the rules" (samples: List<Sample>, spool: Spool) {
   for part in parts.find(scattered(samples)) {
     for hole in holes_of(part) { check_split(part, spool.thread(), hole) }
   }
 }
 
-test "so do those of dense, open and branching patterns" {
+test "splits of dense, open and branching patterns keep the rules" {
   chart = each(charts.lattice, charts.vine, charts.densest, ".-. .\n|\n. .-.")
   for part in parts.find(repeated(chart, 17, 12)) {
     for room in [2, 3, 7, 20, 60] { check_split(part, holding(room)) }
@@ -55,7 +55,7 @@ test "so do those of dense, open and branching patterns" {
 }
 
 // With room for under three stitches, a diagonal is over half a thread, and may be left by itself.
-test "so do those of every pattern in two squares, with the shortest threads" {
+test "splits of every pattern in two squares keep the rules, with the shortest threads" {
   thread = Thread(Gauge { count: each(8, 11, 13, 15, 18), spare: 0 }, 1)
   for stitches in subsets(repeated(charts.densest, 2, 1).keys()) {
     for part in parts.find(stitches) { check_split(part, thread) }
@@ -69,14 +69,14 @@ fn any_thread(edit rng: random.Rng) -> Thread {
   Thread(Gauge { count: 5, spare: 15 }, 15 + room)
 }
 
-test "so do those of any comb" (seed: u64) {
+test "a split of any comb keeps the rules" (seed: u64) {
   var rng = random.new(seed)
   for part in parts.find(comb(edit rng)) { check_split(part, any_thread(edit rng)) }
 }
 
 const bands: List<Text> = [charts.rows, charts.stripes, charts.slope, charts.rise, charts.zigzags]
 
-test "so do those of bands inside any outline" (seed: u64, kind: ShapeKind) {
+test "a split of bands inside any shape's outline keeps the rules" (seed: u64, kind: ShapeKind) {
   var rng = random.new(seed)
   area = Shape { kind, width: 1 + rng.below(80), height: 1 + rng.below(80) }.region()
   filled = pattern.fill(motif.parse(bands[rng.below(bands.size)]), area)
