@@ -5,11 +5,11 @@ Chromium draws a path solid if it would have over a million dashes. This counts 
 that the built program, $PROGRAM, draws with a dash pattern of its own or of a group around it.
 """
 import math
-import os
 import re
-import subprocess
 import xml.etree.ElementTree as ElementTree
-from pathlib import Path
+
+from charts import DENSEST, SLOPE
+from program import OUT, run
 
 MOST_DASHES = 1_000_000
 LINE = re.compile(r"M(\d+) (\d+)([LHh])(\d+) ?(\d*)")
@@ -34,20 +34,15 @@ def dash_counts(element, pattern=None):
 
 def check(motif, size, least):
     print(motif, size, least, flush=True)
-    Path("motif").write_text("\n".join(motif))
-    arguments = ["motif", "-s", f"rectangle:{size}", "-m", str(least), "-o", "out"]
-    subprocess.run([os.environ["PROGRAM"], *arguments], check=True, stdout=subprocess.DEVNULL)
-    most = {p.name: max(dash_counts(ElementTree.parse(p).getroot())) for p in Path("out").iterdir()}
+    run(motif, "-s", f"rectangle:{size}", "-m", least)
+    most = {p.name: max(dash_counts(ElementTree.parse(p).getroot())) for p in OUT.iterdir()}
     assert max(most.values()) <= MOST_DASHES, f"a path has too many dashes: {most}"
 
-
-FULL = [".-.", "|X|", ".-."]
-SLOPE = [". .", " \\", ". ."]
 
 # These have the most holes that a region can, and half a million small parts.
 check(SLOPE, "500000x1", 2)
 check(SLOPE, "1x500000", 2)
 
 # This is one part of two million stitches, and the next has a diagram.
-check(FULL, "1000x500", 10_000_000)
-check(FULL, "100x100", 1)
+check(DENSEST, "1000x500", 10_000_000)
+check(DENSEST, "100x100", 1)

@@ -8,12 +8,13 @@ import math
 import os
 import random
 import re
-import subprocess
 import xml.etree.ElementTree as ElementTree
 from collections import Counter, namedtuple
 from decimal import Decimal
 from fractions import Fraction
-from pathlib import Path
+
+from charts import DENSEST, LATTICE, block
+from program import OUT, region_options, run
 
 SVG = "{http://www.w3.org/2000/svg}"
 WIDEST_DIGIT = 6.4  # This is a ruler's digit in DejaVu Sans, the widest of the usual fonts.
@@ -280,7 +281,7 @@ def read_shading(group):
 
 
 def check_pattern(squares, kept):
-    page = ElementTree.parse("out/pattern.svg").getroot()
+    page = ElementTree.parse(OUT / "pattern.svg").getroot()
     check_layout(page, [page])
     assert read_shading(page) == squares
     (path,) = page.findall(f".//{SVG}path[@class='stitches']")
@@ -289,7 +290,7 @@ def check_pattern(squares, kept):
 
 def check_map(title, squares, journeys, dropped):
     """`journeys` has the stitches and the first hole of each diagram, in order."""
-    page = ElementTree.parse("out/map.svg").getroot()
+    page = ElementTree.parse(OUT / "map.svg").getroot()
     (group,) = page.findall(SVG + "g[@transform]")
     fabric = Fabric(group)
     assert page.findtext(SVG + "title") == page.findtext(SVG + "text") == title
@@ -338,15 +339,13 @@ def stitches(count):
     return counted(count, "stitch", "stitches")
 
 
-def run(motif, thread, is_outlined, *options):
-    options += ("--outline",) if is_outlined else ()
+def plan_options(thread, is_outlined):
+    options = ["--outline"] if is_outlined else []
     if thread:
-        options += ("--count", str(thread.count))
-        options += ("--spare", str(thread.spare)) if thread.spare != 15 else ()
-        options += ("--thread", str(thread.cm)) if thread.cm else ()
-    Path("motif").write_text("\n".join(motif))
-    command = [os.environ["PROGRAM"], "motif", *options, "-o", "out"]
-    return subprocess.check_output(command, text=True).splitlines()
+        options += ["--count", thread.count]
+        options += ["--spare", thread.spare] if thread.spare != 15 else []
+        options += ["--thread", thread.cm] if thread.cm else []
+    return options
 
 
 def sew_part(part, edge, lines, journeys, thread):
@@ -354,7 +353,7 @@ def sew_part(part, edge, lines, journeys, thread):
     pieces, done = [], set()
     while done != part:
         number = len(journeys) + len(pieces) + 1
-        sewn, start = sew(f"out/journey-{number:03}.svg", lines[number - 1], done)
+        sewn, start = sew(OUT / f"journey-{number:03}.svg", lines[number - 1], done)
         assert sewn <= part and done.isdisjoint(sewn), f"journey {number} isn't the part's next"
         assert fits(sewn, thread), f"journey {number} needs more thread than is cut"
         assert not done or start in holes_of(done), f"journey {number} starts on bare fabric"
@@ -400,7 +399,7 @@ def check_output(lines, pattern, squares, least, thread, is_outlined):
         assert total == f"Thread: {sum(length(sewn, thread) for sewn, _ in journeys):,} cm"
 
     names = [f"journey-{index + 1:03}.svg" for index in range(len(journeys))]
-    assert set(os.listdir("out")) == {"map.svg", "pattern.svg", *names}
+    assert set(os.listdir(OUT)) == {"map.svg", "pattern.svg", *names}
     for part, line in zip(dropped, lines[1 + len(journeys) :]):
         ax, ay, bx, by = map(int, re.findall(r"\d+", line)[-4:])
         assert stitch((ax, ay), (bx, by)) in part, f"{line}: this isn't the next small part"
@@ -413,9 +412,7 @@ def check_output(lines, pattern, squares, least, thread, is_outlined):
 def check_chart(motif, squares, least, thread=None, is_outlined=False):
     left, top = min(x for x, _ in squares), min(y for _, y in squares)
     right, bottom = max(x for x, _ in squares), max(y for _, y in squares)
-    region = ["".join(".#"[(x, y) in squares] for x in range(right + 1)) for y in range(bottom + 1)]
-    Path("region").write_text("\n".join(region))
-    lines = run(motif, thread, is_outlined, "-r", "region", "-m", str(least))
+    lines = run(motif, *region_options(squares), "-m", least, *plan_options(thread, is_outlined))
     trimmed = {(x - left, y - top) for x, y in squares}
     pattern = expected_pattern(motif, trimmed, right - left + 1, bottom - top + 1)
     check_output(lines, pattern, trimmed, least, thread, is_outlined)
@@ -423,10 +420,11 @@ def check_chart(motif, squares, least, thread=None, is_outlined=False):
 
 def check_shape(motif, kind, width, height, least, thread=None, is_outlined=False):
     """Leaves out --min-stitches if `least` is None."""
-    options = [] if least is None else ["--min-stitches", str(least)]
-    lines = run(motif, thread, is_outlined, "--shape", f"{kind}:{width}x{height}", *options)
-    squares = read_shading(ElementTree.parse("out/pattern.svg").getroot())
-    everywhere = {(x, y) for x in range(width) for y in range(height)}
+    options = [] if least is None else ["--min-stitches", least]
+    options += plan_options(thread, is_outlined)
+    lines = run(motif, "--shape", f"{kind}:{width}x{height}", *options)
+    squares = read_shading(ElementTree.parse(OUT / "pattern.svg").getroot())
+    everywhere = block(0, 0, width, height)
     assert squares and squares <= everywhere
     for x, y in everywhere:
         center = Fraction(2 * x + 1, width) - 1, Fraction(2 * y + 1, height) - 1
@@ -473,10 +471,10 @@ for kind in ["rectangle", "oval", "diamond", "heart"]:
 check_shape([". .", "|", ". .", "", ". ."], "rectangle", 40, 50, None)
 
 # This is one part, with every stitch that there is room for.
-check_chart([".-.", "|X", ". ."], {(x, y) for x in range(100) for y in range(100)}, 1)
+check_chart(DENSEST, block(0, 0, 100, 100), 1)
 
 # These dropped stitches are too many for one path.
-check_shape([".-.", "|X", ". ."], "rectangle", 100, 100, 1_000_000)
+check_shape(DENSEST, "rectangle", 100, 100, 1_000_000)
 
 # Five-digit numbers on diagonals that nothing crosses, each half a square from an upright's number.
 check_shape([".-.", "|/", ". ."], "rectangle", 70, 70, None)
@@ -491,11 +489,10 @@ for case in range(150):
     check_chart(random_motif(rng), squares or {(0, 0)}, rng.randint(0, 6), random_thread(rng))
 
 # This is the README's heart.
-lattice = (Path(__file__).parent.parent / "examples/lattice.motif").read_text().splitlines()
-check_shape([line.ljust(13) for line in lattice], "heart", 48, 42, 4, Thread(14, 15, 50))
+check_shape(LATTICE, "heart", 48, 42, 4, Thread(14, 15, 50))
 
 # Over a thousand pieces have one stitch each, so eight meet at a hole, and most start at one.
-check_shape([".-.", "|X", ". ."], "oval", 19, 19, None, Thread(1, 15, 23))
+check_shape(DENSEST, "oval", 19, 19, None, Thread(1, 15, 23))
 
 # The denser charts have a few small gaps, whose outlines the motif may join or leave apart.
 for case in range(150):
@@ -512,7 +509,7 @@ for kind in ["rectangle", "oval", "diamond", "heart"]:
 
 # A post rises from a gap's top right corner, above the hole where the gap's outline has to start.
 post = [". . . . . .", "", ". . . . . .", "      |", *[". . . . . .", ""] * 3, ". . . . . ."]
-ring = {(x, y) for x in range(5) for y in range(5)} - {(2, 2)}
+ring = block(0, 0, 5, 5) - {(2, 2)}
 for thread in [None, Thread(5, 0, 3)]:
     check_chart(post, ring, 1, thread, is_outlined=True)
 

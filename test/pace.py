@@ -6,9 +6,10 @@ It compares processor time, so a slow or busy machine makes little difference.
 import os
 import random
 import shutil
-import subprocess
 import sys
-from pathlib import Path
+
+from charts import DENSEST, block
+from program import OUT, region_options, run
 
 # Splitting takes about as long as all the rest of a run, and the remainder is for noise.
 MOST_TIMES_AS_LONG = 4
@@ -19,26 +20,19 @@ IS_FULL = sys.argv[1:] == ["--full"]
 
 def seconds(*options):
     before = os.times().children_user
-    command = [os.environ["PROGRAM"], "motif", "-r", "region", *options, "-o", "out"]
-    subprocess.run(command, check=True, stdout=subprocess.DEVNULL)
-    shutil.rmtree("out")
+    run(DENSEST, *options)
+    shutil.rmtree(OUT)
     return os.times().children_user - before
 
 
 def check(name, squares, counts):
     """Tries the longest thread, on fabric of each count."""
-    width, height = (max(square[axis] for square in squares) + 1 for axis in [0, 1])
-    rows = ("".join(".#"[(x, y) in squares] for x in range(width)) for y in range(height))
-    Path("region").write_text("\n".join(rows))
-    whole = seconds()
+    region = region_options(squares)
+    whole = seconds(*region)
     for count in counts:
-        split = seconds("--count", str(count), "--thread", "10000")
+        split = seconds(*region, "--count", count, "--thread", 10_000)
         print(f"{name}, {count}-count: {split:.2f} s, against {whole:.2f} unsplit", flush=True)
         assert split <= MOST_TIMES_AS_LONG * whole, "a long thread slows the run"
-
-
-def block(left, top, width, height):
-    return {(x, y) for x in range(left, left + width) for y in range(top, top + height)}
 
 
 def maze(rng, size):
@@ -67,8 +61,6 @@ def corridors(rng):
         door, top = left + rng.randrange(width), top + height + 1
     return squares
 
-
-Path("motif").write_text(".-.\n|X\n. .\n")
 
 fork = block(0, 0, 40_000, 1) | block(20_000, 1, 1, 1) | block(20_000, 2, 15_000, 10)
 check("a fork", fork, [100])
