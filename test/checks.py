@@ -72,6 +72,45 @@ def check_pattern(squares, kept):
     assert Fabric(page).stitches(path) == Counter(s for part in kept for s in part)
 
 
+def check_dots(dotted, fabric, dropped):
+    """The dotted paths are just the dropped parts, in one color."""
+    assert sum(map(fabric.stitches, dotted), Counter()) == Counter(s for p in dropped for s in p)
+    assert len({path.get("stroke") for path in dotted}) <= 1
+
+
+def check_stacks(tags, fabric, starts):
+    """Each journey's number is at its start, below the earlier ones that start there."""
+    stacks = {}
+    for index, (tag, start) in enumerate(zip(tags, starts)):
+        number, at = read_tag(tag)
+        assert number == index + 1
+        stacks.setdefault(start, []).append(at)
+        _, top, _, bottom = box(tag[0])
+        assert 21 < top and bottom <= fabric.ys[-1] + 44, "a number is on the ruler or off the page"
+
+    for (column, row), stack in stacks.items():
+        x, y = fabric.xs[column], fabric.ys[row]
+
+        # A stack is centered on its hole, but four numbers on the top row hang lower.
+        first = y - 14 if (row, len(stack)) == (0, 4) else y - 7 * (len(stack) - 1)
+        expected = [(x, first + 14 * i) for i in range(len(stack))]
+        assert stack == expected, "a number isn't at its start"
+
+
+def check_colors(paths, tags, dotted, parts):
+    """A journey and its number have one color, which nothing that it could be taken for has."""
+    colors = [path.get("stroke") for path in paths]
+    assert [tag[0].get("fill") for tag in tags] == colors, "a number isn't in its journey's color"
+    assert set(colors).isdisjoint(path.get("stroke") for path in dotted), "a journey looks dropped"
+    assert all(a != b for a, b in zip(colors, colors[1:])), "two journeys in a row have one color"
+    met = set()
+    for part, color in zip(parts, colors):
+        middles = {((ax + bx) / 2, (ay + by) / 2) for (ax, ay), (bx, by) in part}
+        colored = {(point, color) for point in holes_of(part) | middles}
+        assert met.isdisjoint(colored), "journeys of one color share a hole or cross"
+        met |= colored
+
+
 def check_map(title, squares, journeys, dropped):
     """`journeys` has the stitches and the first hole of each diagram, in order."""
     page = read_page("map.svg")
@@ -81,38 +120,19 @@ def check_map(title, squares, journeys, dropped):
     check_layout(page, [group])
     check_tags_apart(group)
     assert read_shading(group) == squares
-    dotted = group.findall(f"{SVG}g[@stroke-dasharray]/{SVG}path")
-    assert sum(map(fabric.stitches, dotted), Counter()) == Counter(s for p in dropped for s in p)
-    dotted_colors = {path.get("stroke") for path in dotted}
-    assert len(dotted_colors) <= 1
 
+    dotted = group.findall(f"{SVG}g[@stroke-dasharray]/{SVG}path")
     paths = group.findall(SVG + "path[@class='stitches']")
     tags = group.findall(SVG + "g[@stroke='none']")
     assert len(paths) == len(tags) == len(journeys)
     assert list(group)[len(group) - len(tags) :] == tags, "something is drawn over the numbers"
-    tags.sort(key=read_tag)
-    stacks, met = {}, set()
-    for index, ((part, start), path, tag) in enumerate(zip(journeys, paths, tags)):
-        number, at = read_tag(tag)
-        assert number == index + 1
-        stacks.setdefault(start, []).append(at)
+    for path, (part, _) in zip(paths, journeys):
         assert fabric.stitches(path) == Counter(part), "the map and a diagram differ"
-        assert tag[0].get("fill") == path.get("stroke") not in dotted_colors
-        _, top, _, bottom = box(tag[0])
-        assert 21 < top and bottom <= fabric.ys[-1] + 44, "a number is on the ruler or off the page"
-        middles = {((ax + bx) / 2, (ay + by) / 2) for (ax, ay), (bx, by) in part}
-        colored = {(point, path.get("stroke")) for point in holes_of(part) | middles}
-        assert met.isdisjoint(colored), "journeys of one color share a hole or cross"
-        met |= colored
-    for (column, row), stack in stacks.items():
-        x, y = fabric.xs[column], fabric.ys[row]
 
-        # A stack is centered on its hole, but four numbers on the top row hang lower.
-        first = y - 14 if (row, len(stack)) == (0, 4) else y - 7 * (len(stack) - 1)
-        expected = [(x, first + 14 * i) for i in range(len(stack))]
-        assert stack == expected, "a number isn't at its start"
-    colors = [path.get("stroke") for path in paths]
-    assert all(a != b for a, b in zip(colors, colors[1:]))
+    tags.sort(key=read_tag)
+    check_dots(dotted, fabric, dropped)
+    check_stacks(tags, fabric, [start for _, start in journeys])
+    check_colors(paths, tags, dotted, [part for part, _ in journeys])
 
 
 def counted(count, one, many):
