@@ -1,4 +1,4 @@
-"""What the scripts' charts are made of. A motif is a list of lines, and a region a set of squares."""
+"""The charts that scripts share. A motif is a list of lines, and a region is a set of squares."""
 from pathlib import Path
 
 DENSEST = [".-.", "|X|", ".-."]

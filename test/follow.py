@@ -31,70 +31,103 @@ def random_thread(rng):
     return uncut if rng.random() < 0.1 else uncut._replace(cm=cm)
 
 
-rng = random.Random(1)
-for case in range(150):
-    width, height, density = rng.randint(1, 14), rng.randint(1, 14), rng.uniform(0.3, 1.2)
-    squares = {(x, y) for x in range(width) for y in range(height) if rng.random() < density}
-    print("case", case, flush=True)
-    check_chart(random_motif(rng), squares or {(0, 0)}, rng.randint(0, 6))
+def begin(name):
+    """Announces a case, and returns its own random numbers, which no other case can change."""
+    print(name, flush=True)
+    return random.Random(name)
 
-for kind in ["rectangle", "oval", "diamond", "heart"]:
-    sizes = [(1, 1), (2, 2), (1, 9), (12, 1), (12, 2), (15, 5), (48, 42)]
-    sizes += [(rng.randint(1, 20), rng.randint(1, 20)) for _ in range(8)]
-    for width, height in sizes:
-        print(kind, width, height, flush=True)
-        check_shape(random_motif(rng), kind, width, height, rng.choice([None, None, 2, 5]))
 
-# Over a thousand journeys start side by side. The next run has to clear all their diagrams.
-check_shape([". .", "|", ". .", "", ". ."], "rectangle", 40, 50, None)
+def random_charts(name, density, least, thread=lambda rng, number: None, is_outlined=False):
+    """Tries 150 regions of up to 14x14. The functions draw each case's own settings."""
+    for number in range(150):
+        rng = begin(f"{name} {number}")
+        width, height, filled = rng.randint(1, 14), rng.randint(1, 14), density(rng)
+        squares = {square for square in sorted(block(0, 0, width, height)) if rng.random() < filled}
+        motif = random_motif(rng)
+        check_chart(motif, squares or {(0, 0)}, least(rng), thread(rng, number), is_outlined)
 
-# This is one part, with every stitch that there is room for.
-check_chart(DENSEST, block(0, 0, 100, 100), 1)
 
-# These dropped stitches are too many for one path.
-check_shape(DENSEST, "rectangle", 100, 100, 1_000_000)
+def shapes(name, sizes, least, is_outlined=False):
+    """Tries each kind of shape in each size. A size of None is drawn, up to 20x20."""
+    for kind in ["rectangle", "oval", "diamond", "heart"]:
+        for number, size in enumerate(sizes):
+            rng = begin(f"{kind} {name} {size or number}")
+            width, height = size or (rng.randint(1, 20), rng.randint(1, 20))
+            check_shape(random_motif(rng), kind, width, height, least(rng), None, is_outlined)
 
-# Five-digit numbers on diagonals that nothing crosses, each half a square from an upright's number.
-check_shape([".-.", "|/", ". ."], "rectangle", 70, 70, None)
 
-# This is a long border, whose rows have numbers of up to five digits.
-check_shape([".-.", "|", ". ."], "rectangle", 1, 10_010, None)
+def whole_parts():
+    random_charts(
+        "chart",
+        density=lambda rng: rng.uniform(0.3, 1.2),
+        least=lambda rng: rng.randint(0, 6),
+    )
 
-for case in range(150):
-    width, height, density = rng.randint(1, 14), rng.randint(1, 14), rng.uniform(0.5, 1.5)
-    squares = {(x, y) for x in range(width) for y in range(height) if rng.random() < density}
-    print("case with a thread", case, flush=True)
-    check_chart(random_motif(rng), squares or {(0, 0)}, rng.randint(0, 6), random_thread(rng))
+    sizes = [(1, 1), (2, 2), (1, 9), (12, 1), (12, 2), (15, 5), (48, 42)] + [None] * 8
+    shapes("shape", sizes, least=lambda rng: rng.choice([None, None, 2, 5]))
 
-# This is the README's heart.
-check_shape(LATTICE, "heart", 48, 42, 4, Thread(14, 15, 50))
 
-# Over a thousand pieces have one stitch each, so eight meet at a hole, and most start at one.
-check_shape(DENSEST, "oval", 19, 19, None, Thread(1, 15, 23))
+def large_patterns():
+    begin("over a thousand journeys that start side by side")
+    check_shape([". .", "|", ". .", "", ". ."], "rectangle", 40, 50, None)
 
-# The denser charts have a few small gaps, whose outlines the motif may join or leave apart.
-for case in range(150):
-    width, height, density = rng.randint(1, 14), rng.randint(1, 14), rng.choice([0.2, 0.6, 0.95])
-    squares = {(x, y) for x in range(width) for y in range(height) if rng.random() < density}
-    least, thread = rng.choice([1, 3, 6, 1000]), random_thread(rng) if case % 2 else None
-    print("case with an outline", case, flush=True)
-    check_chart(random_motif(rng), squares or {(0, 0)}, least, thread, is_outlined=True)
+    # This run also has to clear all the diagrams of the one above.
+    begin("one part, with every stitch that there is room for")
+    check_chart(DENSEST, block(0, 0, 100, 100), 1)
 
-for kind in ["rectangle", "oval", "diamond", "heart"]:
-    for width, height in [(1, 1), (12, 2), (15, 5), (20, 18)]:
-        print(kind, width, height, "with an outline", flush=True)
-        check_shape(random_motif(rng), kind, width, height, 5, is_outlined=True)
+    begin("too many dropped stitches for one path")
+    check_shape(DENSEST, "rectangle", 100, 100, 1_000_000)
 
-# A post rises from a gap's top right corner, above the hole where the gap's outline has to start.
-post = [". . . . . .", "", ". . . . . .", "      |", *[". . . . . .", ""] * 3, ". . . . . ."]
-ring = block(0, 0, 5, 5) - {(2, 2)}
-for thread in [None, Thread(5, 0, 3)]:
-    check_chart(post, ring, 1, thread, is_outlined=True)
+    begin("five digits on diagonals that nothing crosses, half a square from an upright's number")
+    check_shape([".-.", "|/", ". ."], "rectangle", 70, 70, None)
 
-# Each zigzag is a long side branch of the outline, and a thread has room for three.
-zigzag = [". . .", " \\ / ", ". . .", "     ", ". . ."]
-check_shape(zigzag, "rectangle", 80, 60, None, Thread(32, 15, 80), is_outlined=True)
+    begin("a long border, whose rows have numbers of up to five digits")
+    check_shape([".-.", "|", ". ."], "rectangle", 1, 10_010, None)
 
-# These long pieces cross so many others that they use up the map's list of colors.
-trellis = [". . .", " X   ", ". . .", "   X ", ". . ."]
-check_shape(trellis, "rectangle", 100, 100, None, Thread(14, 15, 50), is_outlined=True)
+
+def threads():
+    random_charts(
+        "chart with a thread",
+        density=lambda rng: rng.uniform(0.5, 1.5),
+        least=lambda rng: rng.randint(0, 6),
+        thread=lambda rng, number: random_thread(rng),
+    )
+
+    begin("the README's heart")
+    check_shape(LATTICE, "heart", 48, 42, 4, Thread(14, 15, 50))
+
+    begin("over a thousand pieces of one stitch, so eight meet at a hole, and most start at one")
+    check_shape(DENSEST, "oval", 19, 19, None, Thread(1, 15, 23))
+
+
+def outlines():
+    # The denser charts have a few small gaps, whose outlines the motif may join or leave apart.
+    random_charts(
+        "chart with an outline",
+        density=lambda rng: rng.choice([0.2, 0.6, 0.95]),
+        least=lambda rng: rng.choice([1, 3, 6, 1000]),
+        thread=lambda rng, number: random_thread(rng) if number % 2 else None,
+        is_outlined=True,
+    )
+
+    sizes = [(1, 1), (12, 2), (15, 5), (20, 18)]
+    shapes("with an outline", sizes, least=lambda rng: 5, is_outlined=True)
+
+    begin("a post that rises from a gap's corner, above the hole where its outline has to start")
+    post = [". . . . . .", "", ". . . . . .", "      |", *[". . . . . .", ""] * 3, ". . . . . ."]
+    for thread in [None, Thread(5, 0, 3)]:
+        check_chart(post, block(0, 0, 5, 5) - {(2, 2)}, 1, thread, is_outlined=True)
+
+    begin("zigzags that are long side branches of the outline, where a thread has room for three")
+    zigzags = [". . .", " \\ / ", ". . .", "     ", ". . ."]
+    check_shape(zigzags, "rectangle", 80, 60, None, Thread(32, 15, 80), is_outlined=True)
+
+    begin("long pieces that cross so many others that they use up the map's list of colors")
+    trellis = [". . .", " X   ", ". . .", "   X ", ". . ."]
+    check_shape(trellis, "rectangle", 100, 100, None, Thread(14, 15, 50), is_outlined=True)
+
+
+whole_parts()
+large_patterns()
+threads()
+outlines()

@@ -1,4 +1,4 @@
-"""Works out what a plan has to hold, from the charts. It knows only what README.md and NOTES.md say.
+"""Works out what a plan has to hold, knowing only what README.md and NOTES.md say.
 
 A hole or a square is a pair of numbers, and a stitch is the set of its two holes.
 """
