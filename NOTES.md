@@ -26,7 +26,6 @@ None.
 ## Other rules
 
 ### The pattern
-- A stitch joins two neighboring holes, straight or diagonally. A longer line is several stitches.
 - Diagonals that only cross don't join, so a lone cross is two parts. Outlines that meet at a corner
   do, so they're one.
 - A region chart's holes are counted from its filled squares, and not from its empty margins.

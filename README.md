@@ -1,19 +1,41 @@
 # Reversible Blackwork Journeys
 
-Repeats a small line motif across a shape, and plans needle routes that look the same on both sides.
-Each connected part is one *journey*, with its own thread, or several if it's too long for the
-thread that you cut. The needle sews every other stitch on the way out, finishes side branches as it
-passes them, and fills the gaps coming home.
+Blackwork is a kind of embroidery that fills a shape with a small, repeating motif of short lines,
+which run between the holes of an evenly woven fabric. It's *reversible* when the back looks just
+like the front, as a cuff or a bookmark needs. To get that, you sew every other stitch on the way
+out along a line, and fill the gaps on the way home. A branching pattern makes this a puzzle, since
+each side branch has to be finished as you pass it.
 
-## Running it
+This program solves that puzzle. You give it a motif and a shape to fill. It repeats and trims the
+motif, finds the *parts* whose stitches are joined, and plans a *journey* for each: a route out and
+home with one thread. It prints a list of the journeys, and draws a numbered diagram of each.
+
+## Your first pattern
+
+A motif is a text file that draws one repeat. The dots are holes, and each mark between two of them
+is a stitch. This is examples/lattice.motif:
+
+    . . . . . . .
+     \    |    /
+    . .-. . .-. .
+      |\ / \ /|
+    . . . . . . .
+       /     \
+    .-. . . . .-.
+       \     /
+    . . . . . . .
+      |/ \ / \|
+    . .-. . .-. .
+     /    |    \
+    . . . . . . .
+
+From this folder, build the program, and fill a heart of 48 squares by 42 with that motif. Trimming
+can leave scraps at the edge, so this drops any part with fewer than 4 stitches.
 
     stet build -o tmp/blackwork
     tmp/blackwork examples/lattice.motif --shape heart:48x42 --min-stitches 4 --out tmp/heart
-    tmp/blackwork examples/stars.motif --region examples/acorn.region --out tmp/acorn
-    tmp/blackwork examples/vine.motif --shape rectangle:16x6 --out tmp/border
 
-`--shape` takes `rectangle`, `oval`, `diamond` or `heart`, with a size in squares of fabric. Parts
-with fewer stitches than `--min-stitches` are dropped. The first example prints:
+The program prints:
 
     991 stitches in 1 journey, 2 parts dropped
     Journey 1: 991 stitches, from hole (26,3)
@@ -35,13 +57,33 @@ To sew a journey, come up at the tail of each numbered arrow in turn, and go dow
 the last, cross the back to the hole where you began. A diagram grows with its part, so zoom in on a
 large one.
 
-The exit code is 2 for a mistake in the command or a chart, or a file in the way, and 1 if the output
-can't be written.
+## Drawing your own
 
-### Sewing an outline
+Draw a **motif** with its holes as `.` (or `o` or `+`) on every other line and column, and its
+stitches between them as `-`, `|`, `/`, `\` or `X` (or `x`). A stitch joins two neighboring holes,
+so a longer line is several. The last column of holes is the first column of the next repeat, and
+likewise for rows. This motif is 4 squares by 2:
 
-The pictures shade the acorn, but on cloth it's only stars. `--outline` sews a line around a shape
-or a region chart:
+    . . . . .
+     \  |  /
+    . .-.-. .
+        |
+    . . . . .
+
+The **region** is the fabric that you fill. `--shape` takes `rectangle`, `oval`, `diamond` or
+`heart`, with a size in squares. For any other region, give `--region` a chart that has a `#` for
+each square to fill, and `.` or a space for the others. Here is one of each:
+
+    tmp/blackwork examples/vine.motif --shape rectangle:16x6 --out tmp/border
+    tmp/blackwork examples/stars.motif --region examples/acorn.region --out tmp/acorn
+
+One repeat is centered on the region, and a stitch is kept if it crosses a filled square or runs
+along its side.
+
+## Sewing an outline
+
+The pictures shade that acorn, but on cloth it's only stars. `--outline` sews a line around a
+shape or a region chart:
 
     tmp/blackwork examples/stars.motif --region examples/acorn.region --outline --out tmp/acorn
 
@@ -56,12 +98,13 @@ hole. `--min-stitches` never drops one, and you get one even where none of the m
 
 **Whatever touches an outline is sewn with it,** since stitches that are joined share a thread. So
 journey 24 also has the stars that reach the acorn's edge, and a motif that's all joined up makes
-one part with its outline. Nothing in such a part is dropped, and where the motif runs along the
-edge, that stitch is sewn just once.
+one part with its outline, whose own stitches may then not be the last that you sew. Nothing in such
+a part is dropped, and where the motif runs along the edge, that stitch is sewn and counted once.
 
-### Planning for your thread
+## Planning for your thread
 
-On 14-count fabric, that heart takes 4.45 m, plus the spare. To sew it with threads of 50 cm:
+On 14-count fabric, the first example's heart takes 4.45 m of thread, which is too much to sew with
+at once. This plans it for threads of 50 cm:
 
     tmp/blackwork examples/lattice.motif --shape heart:48x42 --min-stitches 4 \
       --count 14 --thread 50 --out tmp/heart
@@ -85,6 +128,12 @@ This prints:
     Journey 13: 77 stitches, from hole (40,9), 50 cm, piece 13 of 13
     Dropped: 1 stitch at (2,16)-(2,17)
     Dropped: 1 stitch at (46,16)-(46,17)
+
+Any part that's too long, even an outline, is split into *pieces*. Each is a whole journey, out and
+home. `--min-stitches` judges the whole part, so no piece is dropped. Sew a part's pieces in order:
+the first starts at its top hole, or its outline's, and each of the others at a hole that you've
+already sewn. A piece's diagram shows the earlier pieces around it as faint lilac lines. On the map,
+the numbers of pieces that start at one hole are stacked there.
 
 | Option | What it is | Whole numbers |
 |-|-|-|
@@ -114,18 +163,12 @@ spare of 15, the thread runs out. A spare of 40 serves:
 Now no journey has over 310 stitches. They take 19 cm for the thickness, which leaves 21 for the
 ends and the needle.
 
-A part that's too long is split into *pieces*, each a whole journey, out and home. `--min-stitches`
-judges the whole part, so no piece is dropped. Sew a part's pieces in order: the first starts at its
-top hole, or its outline's, and each of the others at a hole that you've already sewn. A piece's
-diagram shows the earlier pieces around it as faint lilac lines. On the map, the numbers of pieces
-that start at one hole are stacked there.
-
 A part's length *calls for* a number of threads: the length of its stitches on both sides, divided
 by the thread less the spare, rounded up. No part takes more than twice that, and most take little
 more than once. Stripes inside the outline of rectangle:200x200, with `--count 32 --thread 200`,
 call for 35 threads and take 37.
 
-### Large patterns
+## Large patterns
 
 Without `--thread`, a part is one thread however long it is. Its diagram is one file, and a browser
 may not open a huge one. Chromium opened a diagram of 110,000 stitches, but not one of 500,000.
@@ -154,7 +197,7 @@ in 16 seconds, for 1,465 journeys. Without `--outline`, the bands aren't joined,
 0.4 GB. Other bands can take more: a trellis of crossing diagonals, in the same outline with
 `--thread 200`, saved 4.8 GB.
 
-### Your own files
+## Your own files, and runs that fail
 
 A run only removes a picture that's byte for byte as some run saved it under that name, which it
 tells by a checksum on the picture's last line. You can copy or move the whole folder. If anything
@@ -165,99 +208,81 @@ with other names are left alone.
 Pictures from an older version, which have no checksum, are refused too, and so is one that a power
 cut damaged. Delete those by hand. After a kill or a full disk, just run the command again.
 
-## Drawing your own
-
-A **motif** is one repeat. Draw its holes as `.` (or `o` or `+`) on every other line and column, and
-its stitches between them as `-`, `|`, `/`, `\` or `X` (or `x`). Its last column of holes is the
-first column of the next repeat, and likewise for rows. This one is 4 squares by 2:
-
-    . . . . .
-     \  |  /
-    . .-.-. .
-        |
-    . . . . .
-
-A **region** has a `#` for each square to fill, and `.` or a space for the others. One repeat is
-centered on the region, and a stitch is kept if it crosses a filled square or runs along its side.
+The exit code is 2 for a mistake in the command or a chart, or a file in the way, and 1 if the
+output can't be written.
 
 ## How far it can be trusted
 
-**Proved,** from the charts to the numbers on a diagram:
+`stet prove` checks the proofs, which cover every input. `stet test --scripts` runs the tests, which
+try only some.
+
+### What's proved
+
+**The pattern is the one that you asked for.**
 - A motif has just the stitches that its chart draws, and a region just the squares that its chart
   marks, less the margins. A chart is accepted just if it's drawn as above and has a stitch or a
   square. A motif also has to be at least one square each way, and a region within the size limit.
-- No region's width times its height is over 500,000, whether it's from a chart or a shape.
+- No region that's made from a shape is over that limit either.
 - A rectangle, an oval or a diamond has just the squares whose centers are in it. Every shape, even
   a heart, is the same on the left and the right.
 - The region is filled with just those stitches of the repeated motif that fit in it.
 - The outline has just those sides of filled squares that have no filled square beyond them. It
   never sticks out of the region, cuts a corner or has a loose end.
-- Each of the outline's stitches is covered exactly once on each side, whatever `--min-stitches`
-  says, and even if the motif has it too.
-- The parts with an outline come last, and each starts at its outline's top hole, the leftmost if
-  there are several. Where the motif touches an outline, they're one part, so the outline's own
-  stitches may not be the last that you sew.
-- Every pattern gets a plan. Finding its parts, splitting them and choosing their routes always
-  ends, and never panics.
-- Each stitch is either covered exactly once on the front and once on the back, or is in exactly one
-  dropped part. No thread lies anywhere else.
+
+**The work is reversible, and nothing goes missing.**
+- Every pattern gets a plan. Planning always ends, and never panics.
+- Each stitch of the pattern and its outline is either covered exactly once on the front and once on
+  the back, or is in exactly one dropped part. No thread lies anywhere else.
+- A part is dropped just if it has fewer stitches than `--min-stitches`, and has no outline.
+- Each part and each journey is connected, and stitches that share a hole are always in one part.
 - Each journey is one unbroken thread that changes sides at every hole, never skips a hole, and ends
   where it began.
-- Each part and each journey is connected, and stitches that share a hole are always in one part.
-- A part is dropped just if it has fewer stitches than `--min-stitches`, and has no outline.
-- A part has just one journey, unless it's too long for `--thread`. No journey is too long for it.
-- A split part's first piece starts at its top hole, or its outline's, the leftmost if there are
-  several. Each later one starts at a hole that an earlier piece of that part has sewn.
+
+**Your thread is long enough, and you can sew the journeys in order.**
 - A journey's length covers its stitches on both sides and the spare. A centimeter less wouldn't.
 - A thread of 1 to 10,000 cm is accepted just if one diagonal stitch and the spare fit it.
+- A part has just one journey, unless it's too long for `--thread`. No journey is too long for it.
+- A part with an outline starts at that outline's top hole, and any other split part at its own, the
+  leftmost if there are several. Each later piece starts at a hole that an earlier one has sewn.
+- The parts with an outline come last, in the reading order of the holes that they start at.
+
+**The arrows and the colors match the plan.**
 - A journey's arrows are numbered from 1, at its start. Following them covers each of its stitches
   once on each side, and nothing else. The dashes are the thread that this leaves on the back, and
   what's "already sewn" on the way home is what the way out's arrows sewed.
-- Journeys that share a hole or cross in a square are given different places in the map's list of
-  colors. That the list has no color twice, and that the map is drawn from it, is only tested.
+- Journeys that share a hole or cross in a square get different places in the map's list of colors.
 
-**Proved** of the folder:
-- A run removes a file only after the checksum test has passed for its name. That this test tells
-  your files from a run's is only tested.
-- A run never writes over a file: saving fails if the name is taken.
-- A run that's refused for a file in its way has removed nothing and saved nothing.
+**A run is careful with your folder.**
+- It removes a file only after the checksum test has passed for that name.
+- It never writes over a file, since saving fails if the name is taken.
+- If it's refused for a file in its way, it has removed nothing and saved nothing.
 
-**Where the proofs stop.**
-- They begin at a chart's text or a shape's name and size, and end at lengths, and at lists of
-  arrows, dashes, stitches and colors. They don't cover numbering the journeys, printing or drawing,
-  or the code that passes each step's answer to the next.
-- Their lengths are for flat fabric. The thread that goes through its thickness has to come out of
-  your spare.
-- Only planning and numbering the arrows are proved never to panic. For charts, shapes, filling,
-  the outline, lengths and colors, what's proved is that any answer is right.
-- They assume that memory doesn't run out, and that Stet's library does what it says.
+The proofs begin at a chart's text or a shape's name and size, and end at lengths, and at lists of
+arrows, dashes, stitches and colors. Only planning and numbering the arrows are proved never to
+panic. For the other steps, what's proved is that any answer is right. The proofs take the fabric to
+be flat, and assume that memory doesn't run out and that Stet's library does what it says. No rule
+rests on a check at run time: each route is still checked, but that's proved to pass.
 
-No rule rests on a check at run time. Each route is still checked, but that's proved to pass.
+### What's only tested
 
-**Only tested:**
-- the command line, a heart's shape, and the wording and position of a chart's mistakes;
-- that a shape within the limit is accepted, and that a refusal is quick and leaves the folder alone;
-- which route is chosen, which passes count as side branches, and where the way home begins;
-- that no part takes more than twice the threads that its length calls for, that no two pieces that
-  share a hole would fit one thread, that a straight line takes the fewest threads, and how full and
-  compact the pieces are;
-- the printed list and its order, including that of several outlines, and all that's drawn in the
-  pictures;
-- that an outline changes nothing about the parts that don't touch it;
-- that the checksum test reads the right file and shows an edit or a new name, and which files are
-  in the way;
-- the rest of the folder's handling, including two runs at once, an edit during a run, a kill, a
-  failing disk and a power cut.
+- **The input.** The tests cover the command line, a heart's shape, and the wording and position of
+  a chart's mistakes. They check that a shape within the limit is accepted, and that a refusal is
+  quick and leaves the folder alone.
+- **The routes.** They cover which route is chosen, which passes count as side branches, where the
+  way home begins, and that an outline changes nothing about the parts that don't touch it.
+- **The number of threads.** They check that no part takes more than twice the threads that it calls
+  for, that no two pieces that share a hole would fit one thread, that a straight line takes the
+  fewest, and that pieces are full and compact.
+- **The output.** They cover the code that passes each step's answer to the next, the printed list
+  with its numbers and order, and all that's drawn. That includes the map's colors, and that their
+  list has none twice.
+- **The folder.** They check that the checksum test tells your files from a run's, and which files
+  are in the way. They try two runs at once, an edit during a run, a kill, a failing disk and a
+  power cut.
 
-test/follow.py runs the built program on 450 random region charts, half of them with `--count` and a
-third with `--outline`, 76 shapes and nine large patterns, and compares what it prints and draws
-with a model of its own. It sews each diagram by its numbers, and reads its ring, dashes, colors and
-earlier stitches. It also reads the map's journeys, numbers and dotted parts, and checks that no
-number hides another and no row's number is cut off. It measures each journey from its arrows, and
-holds each split to the rules above.
-
-test/dashes.py checks that no dotted path in the largest maps has over a million dots, past which
-Chromium would draw it solid.
-
-test/pace.py checks that branching regions take at most four times as long with a long thread as
-with none. slow/pace.sh, which the gate doesn't run, tries more of them, and a 699x699 maze.
+Four scripts try the built program. test/follow.py sews each diagram by its numbers, for 450 random
+region charts, 76 shapes and nine large patterns, and compares all that's printed and drawn with a
+model of its own. test/run.sh tries real files and the largest inputs. test/dashes.py checks that no
+dotted path has over a million dots, past which Chromium would draw it solid. test/pace.py checks
+that branching regions take at most four times as long with a long thread as with none. To try more
+of those, and a 699x699 maze, run slow/pace.sh by hand.
