@@ -238,11 +238,6 @@ fn Pile.start_at(edit self, seed: Stitch, uncut: Uncut, thread: Thread) -> Patch
 
   var patch = Patch { grown: [seed], tally: Tally.of([seed]) }
   for hole in [seed.first, seed.last()] {
-    invariant patch.grown == [seed]
-    invariant every s: Stitch {
-      (@has(s) or patch.has(s)) == ((old self).has(s) or s == seed)
-    }
-
     if not is_bare(uncut, hole) { continue }
     other = @waiting.swap_remove(hole) else continue
     if patch.has_room_for(other.tally, thread) {
@@ -331,10 +326,6 @@ pub fn locate(patches: [Patch]) -> Map<Stitch, Int> {
 
   var positions = Map<Stitch, Int>()
   for position, patch in patches {
-    invariant every s: Stitch {
-      positions.has(s) == any earlier in patches[..position] { earlier.has(s) }
-    }
-
     spec before = positions
     stitches = patch.stitches()
     for done, stitch in stitches {

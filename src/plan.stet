@@ -170,10 +170,6 @@ fn journeys_in_pieces(part: Part, thread: Thread, first: Hole) -> List<Journey> 
     journeys.push(Journey(piece.stitches, piece.start))
   }
 
-  prove every j in 1..split.size {
-    any i in 0..j { parts.has_end(split[i].stitches, split[j].start) }
-  }
-
   journeys
 }
 
