@@ -31,6 +31,17 @@ fn check_patches(part: [Stitch], thread: Thread) {
   expect rest.size == part.size and Set.of(rest) == Set.of(part)
 }
 
+test "each stitch is located in the patch that has it" (seed: u64) {
+  var rng = random.new(seed)
+  for part in parts.find(comb(edit rng)) {
+    proposed = propose(part, holding(2 + rng.below(59)))
+    positions = locate(proposed)
+    for position, patch in proposed {
+      expect patch.stitches().all(stitch => positions[stitch] == position)
+    }
+  }
+}
+
 test "each patch is connected and fits, and cutting it leaves the rest connected" (
   samples: List<Sample>,
   spool: Spool,
